@@ -23,9 +23,43 @@ pub fn Spectrum.new(scale: Scale, counts: [Count]) -> Spectrum {
   Spectrum { scale, counts, running }
 }
 
+// The sum over all channels of each one's counts times how much of its width lies within `distance`
+// of the spectrum's start. Divided by `gain`, that's the exact, fractional count up to there.
+spec fn overlaps(counts: [Count], gain: Int, distance: Int) -> Int {
+  count = counts.last() else return 0
+  channel = counts.size - 1
+  overlaps(counts[..channel], gain, distance) + count * min(max(distance - gain * channel, 0), gain)
+}
+
+proof fn only_one_channel_is_split(counts: [Count], gain: Int, distance: Int) {
+  require gain > 0
+  claim overlaps(counts, gain, distance)
+    == if distance <= 0 {
+      0
+    } else if distance / gain >= counts.size {
+      counts.sum() * gain
+    } else {
+      counts[..distance / gain].sum() * gain + counts[distance / gain] * (distance % gain)
+    }
+
+  if counts.size > 0 {
+    only_one_channel_is_split(counts[..counts.size - 1], gain, distance)
+  }
+}
+
+// Whether `count` is within half a count of the exact number below this energy.
+pub spec fn Spectrum.rounds_to(self, energy: Kev, count: Int) -> Bool {
+  gain = @scale.gain.units
+  exact_times_gain = overlaps(@counts, gain, energy.units - @scale.offset.units)
+  2 * (count * gain - exact_times_gain).abs() <= gain
+}
+
 // Takes each channel's counts to be spread evenly across it, and rounds to the nearest count.
 pub fn Spectrum.counts_below(self, energy: Kev) -> Count {
+  claim @rounds_to(energy, result)
+
   distance = energy.units - @scale.offset.units
+  proof only_one_channel_is_split(@counts, @scale.gain.units, distance)
   if distance <= 0 { return 0 }
 
   gain = @scale.gain.units
@@ -55,6 +89,11 @@ pub fn Spectrum.rebin(self, grid: Grid) -> Binned {
 
   // No count is lost or invented.
   claim result.total() == @counts.sum()
+
+  // The right number of counts ends up below each edge of the grid.
+  claim every n in 0..=grid.channels {
+    @rounds_to(grid.scale.edge(n), result.below + result.channels[..n].sum())
+  }
 
   below = @counts_below(grid.scale.edge(0))
   var channels = List<Count>(), placed = below
