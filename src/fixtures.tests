@@ -1,0 +1,52 @@
+// Makes runs and files for the other tests.
+import crc
+import ./energy { Kev, Scale }
+import ./runs { Calibration, Run, RunId, Subject }
+
+pub const nominal = Scale { offset: 0, gain: 0.02 }
+pub const calibration = Calibration { scale: nominal, resolution: 0.16 }
+
+pub fn id_at(minute: Int) -> RunId {
+  RunId { detector: "X1", started: Moment.from_seconds(60 * minute) }
+}
+
+pub fn run_of(take subject: Subject, minute: Int, counts: [u32]) -> Run {
+  Run { id: id_at(minute), subject, calibration, real_ms: 50_000, live_ms: 40_000, counts }
+}
+
+// Puts a header and a checksum around records.
+pub fn sealed(records: [u8]) -> List<u8> {
+  var file = concat(["ORES", [1, 0], records])
+  file.put_le32(crc.crc32(0, file))
+  file
+}
+
+pub fn file_of(held: [Run]) -> List<u8> {
+  sealed(held.flat_map(run => calibration_record(run) + run_record(run)))
+}
+
+pub fn calibration_record(run: Run) -> List<u8> {
+  Calibration { scale, resolution } = run.calibration
+  concat([
+    "C",
+    name_bytes(run.id.detector),
+    energy_bytes(scale.offset),
+    energy_bytes(scale.gain),
+    energy_bytes(resolution),
+  ])
+}
+
+pub fn run_record(run: Run) -> List<u8> {
+  var record = match run.subject {
+    :reference(lines) => concat(["R", [u8(lines.size)], lines.flat_map(line => energy_bytes(line))])
+    :sample(name) => concat(["M", name_bytes(name)])
+  }
+
+  record.put_le64(u64.wrap(run.id.started.ms()))
+  for number in [run.real_ms, run.live_ms, u32(run.counts.size)] { record.put_le32(number) }
+  for count in run.counts { record.put_le32(count) }
+  record
+}
+
+fn name_bytes(name: Str) -> List<u8> { concat([[u8(name.size)], name]) }
+fn energy_bytes(value: Kev) -> List<u8> { copy u64.wrap(value.units).le_bytes()[..] }
