@@ -1,0 +1,60 @@
+// Finds the peaks in a spectrum with a top-hat filter.
+//
+// Three windows lie side by side, each as wide as a peak. Twice the middle one less the outer two
+// is zero on a flat or evenly sloping background, and positive on a peak. A stretch of positions
+// where it's positive is a lobe, and a lobe's center of mass is the peak's position.
+import ./runs { RawCounts }
+
+// How many standard deviations of counting noise a peak must rise above both of its sides.
+const min_significance = 8
+
+// The three windows' counts when the middle one is centered on `position`.
+data Windows { position: F64, left: Int, middle: Int, right: Int }
+
+fn Windows.response(self) -> Int { 2 * @middle - @left - @right }
+
+// This compares with the higher side, so that a step in the background isn't taken for a peak.
+fn Windows.is_significant(self) -> Bool {
+  side = max(@left, @right)
+  F64(@middle - side) > F64(min_significance) * F64(@middle + side).sqrt()
+}
+
+fn slide_windows(counts: RawCounts, width: Int) -> List<Windows> {
+  var running: List<Int> = [0]
+  for channel, count in counts { running.push(running[channel] + count) }
+
+  var slid = List<Windows>()
+  for start in width..=counts.size - 2 * width {
+    slid.push(Windows {
+      position: F64(start) + F64(width) / 2.0,
+      left: running[start] - running[start - width],
+      middle: running[start + width] - running[start],
+      right: running[start + 2 * width] - running[start + width],
+    })
+  }
+
+  slid
+}
+
+fn center_of(lobe: [Windows]) -> F64 {
+  lobe.sum(at => at.position * F64(at.response())) / lobe.sum(at => F64(at.response()))
+}
+
+// Returns the peaks' positions in rising order, where channel n runs from n to n + 1. `width` is a
+// peak's full width at half its height, in channels.
+pub fn find(counts: RawCounts, width: Int) -> List<F64> {
+  require width >= 1
+
+  slid = slide_windows(counts, width)
+  stretches = slid.chunks_by(at => at.response() > 0)
+  var positions = List<F64>()
+
+  // The first and last stretches are cut off by the spectrum's ends, so their centers are unknown.
+  for index in 1..stretches.size - 1 {
+    if stretches[index].any(at => at.is_significant()) {
+      positions.push(center_of(stretches[index]))
+    }
+  }
+
+  positions
+}
