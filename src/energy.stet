@@ -24,3 +24,7 @@ pub fn Scale.edge(self, channel: Int) -> Kev {
 pub data Grid { scale: Scale, channels: ChannelCount }
 
 expect Scale { offset: -0.1, gain: 0.02 }.edge(10) == 0.1
+
+pub fn kev_text(value: Kev) -> Text { value.text().without_trailing_zeros() }
+
+expect kev_text(6.4) == "6.4" and kev_text(20) == "20"

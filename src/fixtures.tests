@@ -59,3 +59,8 @@ pub fn counts_with_peaks(positions: [F64], height: F64 = 5000.0) -> List<u32> {
     u32((300.0 - middle / 5.0 + signal).round().to_int() else panic("it's finite"))
   })
 }
+
+// What a detector whose true scale is `scale` counts from a source with these lines.
+pub fn counts_of_lines(lines: [Kev], scale: Scale = nominal) -> List<u32> {
+  counts_with_peaks(lines.map(line => F64(line.units - scale.offset.units) / F64(scale.gain.units)))
+}

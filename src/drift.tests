@@ -1,0 +1,51 @@
+import ./fixtures { counts_of_lines }
+
+const usual = Tolerances { max_shift: 0.25, max_residual: 0.02 }
+
+fn judged(counts: [u32], lines: [Energy], tolerances: Tolerances = usual) -> Scale {
+  corrected_scale(copy counts, lines, fixtures.calibration, tolerances)
+}
+
+type Drift = Int where -80 <= it <= 80
+
+test "a drifted scale is recovered to 1 eV in every channel" (offset: Drift, gain: Drift) {
+  truth = Scale { offset: Kev.units(offset * 1_000_000), gain: Kev.units(20_000_000 + gain * 2000) }
+  scale = judged(counts_of_lines([3.7, 8.05, 17.48], truth), [17.48, 3.7, 8.05])
+  for channel in [0, 1024] {
+    expect (scale.edge(channel) - truth.edge(channel)).abs() <= 0.001
+  }
+}
+
+test "peaks that aren't known lines are ignored" {
+  expect judged(counts_of_lines([5, 5.6, 9, 15]), [5, 15]).gain.round(5, :half_up) == 0.02
+}
+
+test "one line can't give both an offset and a gain" {
+  expect judged(counts_of_lines([5, 15]), [5]) fails :too_few_lines
+  expect judged(counts_of_lines([5, 15]), []) fails :too_few_lines
+}
+
+test "every line needs a peak within the shift" {
+  expect judged(counts_of_lines([5, 15]), [5, 10, 15]) fails :no_peak(10)
+  expect judged(counts_of_lines([4.74, 14.74]), [5, 15]) fails :no_peak(5)
+  expect judged(counts_of_lines([4.76, 14.76]), [5, 15]).offset.round(3, :half_up) == 0.24
+}
+
+test "a line with two peaks, or a peak with two lines, is rejected" {
+  expect judged(counts_of_lines([4.8, 5.2, 15]), [5, 15]) fails :ambiguous(5)
+  expect judged(counts_of_lines([5, 15]), [5, 5.1]) fails :ambiguous(5.1)
+  expect judged(counts_of_lines([5, 15]), [5, 5]) fails :ambiguous(5)
+}
+
+test "the gain may change by at most 5%" {
+  expect judged(counts_of_lines([4.9, 6.1]), [5, 6]) fails :implausible_scale
+  expect is_plausible(0.021, 0.02) and is_plausible(0.019, 0.02)
+  expect not is_plausible(0.021000001, 0.02) and not is_plausible(0.018999999, 0.02)
+}
+
+test "peaks have to lie on a straight line" {
+  bent = counts_of_lines([5, 10.06, 15])
+  expect judged(bent, [5, 10, 15]) fails :poor_fit(10)
+  lenient = Tolerances { ..usual, max_residual: 0.05 }
+  expect judged(bent, [5, 10, 15], lenient).offset.round(2, :half_up) == -0.02
+}
