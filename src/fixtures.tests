@@ -1,5 +1,6 @@
 // Makes runs and files for the other tests.
 import crc
+import ./catalog { Catalog }
 import ./energy { Kev, Scale }
 import ./runs { Calibration, Run, RunId, Subject }
 
@@ -63,4 +64,10 @@ pub fn counts_with_peaks(positions: [F64], height: F64 = 5000.0) -> List<u32> {
 // What a detector whose true scale is `scale` counts from a source with these lines.
 pub fn counts_of_lines(lines: [Kev], scale: Scale = nominal) -> List<u32> {
   counts_with_peaks(lines.map(line => F64(line.units - scale.offset.units) / F64(scale.gain.units)))
+}
+
+pub fn catalog_of(held: [Run]) -> Catalog {
+  var gathered = Catalog()
+  for run in held { gathered.add(run) }
+  gathered
 }

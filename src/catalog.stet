@@ -1,0 +1,22 @@
+// Gathers the runs from all files, so that each is there once.
+import ./runs { Run, RunId }
+
+// `copies` is how many records had this run's id, and `versions` are the different things they
+// said.
+pub data Entry { versions: List<Run> = [], copies: Size = 0 }
+
+// Nothing shows which of two versions is right, so neither can be used.
+pub fn Entry.is_disputed(self) -> Bool { @versions.size > 1 }
+
+pub type Catalog { pub readonly entries: Map<RunId, Entry> }
+  claim every id, entry in @entries {
+    every run in entry.versions { run.id == id }
+  }
+
+pub fn Catalog.new() -> Catalog { Catalog { entries: Map() } }
+
+pub fn Catalog.add(edit self, take run: Run) {
+  edit entry = @entries.get_or_insert(run.id, Entry {})
+  entry.copies += 1
+  entry.versions.push_unique(run)
+}
