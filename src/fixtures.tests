@@ -1,8 +1,10 @@
 // Makes runs and files for the other tests.
 import crc
 import ./catalog { Catalog }
+import ./drift { Tolerances }
 import ./energy { Kev, Scale }
 import ./runs { Calibration, Run, RunId, Subject }
+import ./selection { Policy }
 
 pub const nominal = Scale { offset: 0, gain: 0.02 }
 pub const calibration = Calibration { scale: nominal, resolution: 0.16 }
@@ -70,4 +72,18 @@ pub fn catalog_of(held: [Run]) -> Catalog {
   var gathered = Catalog()
   for run in held { gathered.add(run) }
   gathered
+}
+
+pub const usual_policy = Policy {
+  tolerances: Tolerances { max_shift: 0.25, max_residual: 0.02 },
+  max_age: 8h,
+}
+
+// A reference from a detector whose channel 0 really begins at `offset`.
+pub fn reference_at(minute: Int, offset: Kev = 0) -> Run {
+  run_of(:reference([5, 15]), minute, counts_of_lines([5, 15], Scale { ..nominal, offset }))
+}
+
+pub fn blank_reference_at(minute: Int) -> Run {
+  run_of(:reference([5, 15]), minute, counts_of_lines([]))
 }

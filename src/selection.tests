@@ -1,0 +1,62 @@
+import ./fixtures { blank_reference_at, catalog_of, id_at, reference_at, run_of, usual_policy }
+
+fn measurement() -> Run { run_of(:sample("A"), 600, [1]) }
+
+fn decided(others: [Run], run: Run = measurement(), policy: Policy = usual_policy) -> Decision {
+  gathered = catalog_of(others + [run])
+  decide(gathered.entries[run.id], run, judge_references(gathered, policy), policy)
+}
+
+fn Decision.uses_reference_at(self, minute: Int) -> Bool {
+  self is :summed(id, _) and id == id_at(minute)
+}
+
+test "the nearest reference gives the scale, whether it's before or after" {
+  near = each(590, 610)
+  decision = decided([reference_at(500), reference_at(near, offset: 0.1), reference_at(700)])
+  expect decision.uses_reference_at(near)
+  expect decision is :summed(_, scale) and scale.offset.round(3, :half_up) == 0.1
+}
+
+test "a tie goes to the earlier reference" {
+  expect decided([reference_at(590), reference_at(610)]).uses_reference_at(590)
+  expect decided([reference_at(610), reference_at(590)]).uses_reference_at(590)
+}
+
+test "a reference from another detector or calibration doesn't count" {
+  other = each(
+    Run { ..reference_at(599), id: RunId { ..id_at(599), detector: "X2" } },
+    Run {
+      ..reference_at(599),
+      calibration: Calibration { ..fixtures.calibration, resolution: 0.2 },
+    },
+  )
+
+  expect decided([other]) == :set_aside(:no_reference)
+  expect decided([other, reference_at(500)]).uses_reference_at(500)
+}
+
+test "a reference may be as far away as the limit, and no further" {
+  (at_limit, beyond) = each((120, 119), (1080, 1081), (1080, 4_000_000_000))
+  expect decided([reference_at(at_limit)]).uses_reference_at(at_limit)
+  expect decided([reference_at(beyond)]) == :set_aside(:distant_reference(id_at(beyond)))
+}
+
+test "a good reference doesn't stand in for a nearer one that was rejected" {
+  expect decided([reference_at(500), blank_reference_at(590)])
+    == :set_aside(:rejected_reference(id_at(590)))
+  expect decided([blank_reference_at(590), reference_at(595)]).uses_reference_at(595)
+}
+
+test "disputed runs aren't used" {
+  expect decided([reference_at(590), reference_at(590, offset: 0.1)])
+    == :set_aside(:rejected_reference(id_at(590)))
+  expect decided([reference_at(590), Run { ..measurement(), counts: [2] }]) == :set_aside(:disputed)
+}
+
+test "live time has to be above zero and at most the real time" {
+  expect decided([reference_at(590)], Run { ..measurement(), live_ms: each(0, 50_001) })
+    == :set_aside(:bad_live_time)
+  expect decided([reference_at(590)], Run { ..measurement(), live_ms: each(1, 50_000) })
+    .uses_reference_at(590)
+}
