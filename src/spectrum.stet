@@ -84,6 +84,16 @@ pub data Binned { below: Count, channels: List<Count>, above: Count }
 
 pub spec fn Binned.total(self) -> Int { @below + @channels.sum() + @above }
 
+pub fn Binned.add(edit self, other: Binned) {
+  require other.channels.size == @channels.size
+  claim @channels.size == other.channels.size
+  claim @total() == (old self).total() + other.total()
+
+  @below += other.below
+  for channel, count in other.channels { @channels[channel] += count }
+  @above += other.above
+}
+
 pub fn Spectrum.rebin(self, grid: Grid) -> Binned {
   claim result.channels.size == grid.channels
 
