@@ -1,5 +1,5 @@
 // Decides which measurements may be summed, and on which corrected scale.
-import ./catalog { Catalog, Entry }
+import ./catalog { Catalog }
 import ./drift { Rejection, Tolerances }
 import ./energy { Energy, Scale }
 import ./runs { Calibration, Run, RunId }
@@ -41,8 +41,7 @@ fn judge(run: Run, lines: [Energy], policy: Policy) -> Verdict {
   :accepted(scale)
 }
 
-// `run` is one of the entry's versions.
-pub fn decide(entry: Entry, run: Run, references: [Reference], policy: Policy) -> Decision {
+pub fn decide(run: Run, references: [Reference], policy: Policy) -> Decision {
   // A measurement is summed only on the scale of an accepted reference that belongs to it.
   claim if result is :summed(id, scale) {
     any reference in references {
@@ -54,9 +53,8 @@ pub fn decide(entry: Entry, run: Run, references: [Reference], policy: Policy) -
     }
   }
 
-  claim if result is :summed(_, _) { entry.versions.size <= 1 and 0 < run.live_ms <= run.real_ms }
+  claim if result is :summed(_, _) { 0 < run.live_ms <= run.real_ms }
 
-  if entry.is_disputed() { return :set_aside(:disputed) }
   if run.live_ms == 0 or run.live_ms > run.real_ms { return :set_aside(:bad_live_time) }
 
   nearest = nearest_reference(run, references) else return :set_aside(:no_reference)

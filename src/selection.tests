@@ -2,9 +2,8 @@ import ./fixtures { blank_reference_at, catalog_of, id_at, reference_at, run_of,
 
 fn measurement() -> Run { run_of(:sample("A"), 600, [1]) }
 
-fn decided(others: [Run], run: Run = measurement(), policy: Policy = usual_policy) -> Decision {
-  gathered = catalog_of(others + [run])
-  decide(gathered.entries[run.id], run, judge_references(gathered, policy), policy)
+fn decided(others: [Run], run: Run = measurement()) -> Decision {
+  decide(run, judge_references(catalog_of(others), usual_policy), usual_policy)
 }
 
 fn Decision.uses_reference_at(self, minute: Int) -> Bool {
@@ -48,10 +47,9 @@ test "a good reference doesn't stand in for a nearer one that was rejected" {
   expect decided([blank_reference_at(590), reference_at(595)]).uses_reference_at(595)
 }
 
-test "disputed runs aren't used" {
+test "a disputed reference isn't used" {
   expect decided([reference_at(590), reference_at(590, offset: 0.1)])
     == :set_aside(:rejected_reference(id_at(590)))
-  expect decided([reference_at(590), Run { ..measurement(), counts: [2] }]) == :set_aside(:disputed)
 }
 
 test "live time has to be above zero and at most the real time" {

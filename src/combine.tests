@@ -1,0 +1,80 @@
+import ./energy { Kev, Scale }
+import ./fixtures { blank_reference_at, catalog_of, counts_of_lines, id_at, reference_at, run_of }
+import ./runs { Run }
+
+const grid = Grid { scale: Scale { offset: 1, gain: 0.02 }, channels: 500 }
+
+fn combined(held: [Run]) -> Combined { combine(catalog_of(held), fixtures.usual_policy, grid) }
+
+test "peaks that drifted apart are brought back together" {
+  var held = List<Run>()
+  for (minute, offset) in [(0, Kev(-0.15)), (100, Kev(0.17))] {
+    counts = counts_of_lines([6.41], Scale { offset, gain: 0.02 })
+    held.extend([reference_at(minute, offset), run_of(:sample("A"), minute + 1, counts)])
+  }
+
+  channels = combined(held).sums["A"].binned.channels
+  expect channels.find_max_by(count => count) == 270  // This channel is 6.40 to 6.42 keV.
+  expect channels[270] > 10_000                       // Each peak alone is 5,000 high.
+}
+
+test "a disputed measurement is set aside under each of its sample names" {
+  versions = [("A", 1), ("A", 2), ("B", 1)].map(((name, n)) => run_of(:sample(name), 1, [u32(n)]))
+  found = combined(versions + [reference_at(0)])
+  expect found.sums.is_empty()
+  expect found.outcomes.map(outcome => outcome.sample) == ["A", "B"]
+  expect found.outcomes.all(outcome => outcome.decision == :set_aside(:disputed))
+}
+
+// With so few start times, generated runs are often copies of each other, or in conflict.
+type Slot = Int where 0 <= it <= 11
+type Kind = good_reference | bad_reference | first_sample | second_sample
+
+const slot_minutes = 200
+
+fn run_in(slot: Slot, kind: Kind) -> Run {
+  minute = slot * slot_minutes
+  counts = List.filled(700, u32(slot + 1))
+  match kind {
+    :good_reference => reference_at(minute, offset: 0.013)
+    :bad_reference => blank_reference_at(minute)
+    :first_sample => Run { ..run_of(:sample("A"), minute, counts), live_ms: u32(1 << slot) }
+    :second_sample => run_of(:sample("B"), minute, counts)
+  }
+}
+
+// The slots of sample A that should be summed. Two slots are within eight hours, and three aren't.
+fn model(records: [(Slot, Kind)]) -> List<Int> {
+  kinds = List.filled_by(12, slot => records.filter(r => r.0 == slot).map(r => r.1))
+  var summed = List<Int>()
+  for slot, here in kinds {
+    if here.is_empty() or here.any(kind => kind != :first_sample) { continue }
+    for step in [-1, 1, -2, 2] {
+      there = kinds.get(slot + step) else continue
+      if not there.any(kind => kind is :good_reference | :bad_reference) { continue }
+      if there.all(kind => kind == :good_reference) { summed.push(slot) }
+      break
+    }
+  }
+
+  summed
+}
+
+test "a sum agrees with a plain model" (records: List<(Slot, Kind)>) {
+  found = combined(records.map(((slot, kind)) => run_in(slot, kind)))
+  slots = model(records)
+  reported = found.outcomes.filter(o => o.sample == "A" and o.decision is :summed(_, _))
+  expect reported.map(outcome => outcome.id) == slots.map(slot => id_at(slot * slot_minutes))
+  expect found.sums.has("A") == not slots.is_empty()
+
+  sum = found.sums.get("A") else return
+  expect sum.binned.below + sum.binned.channels.sum() + sum.binned.above
+    == slots.sum(slot => 700 * (slot + 1))
+  expect sum.live_ms == slots.sum(slot => 1 << slot)
+}
+
+test "neither order nor repetition changes a sum" (records: List<(Slot, Kind)>) {
+  held = records.map(((slot, kind)) => run_in(slot, kind))
+  expect combined(held.reversed()) == combined(held)
+  expect combined(held + held).sums == combined(held).sums
+}
