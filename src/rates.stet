@@ -1,0 +1,62 @@
+// Count rates in the energy windows that the chemist chooses.
+import ./energy { Energy, Grid, Kev, kev_text }
+import ./runs { Name }
+import ./spectrum { Count, Spectrum }
+import ./sums { Sum }
+
+pub data Window { name: Name, low: Energy, high: Energy } where low < high
+
+pub Window is Shown {
+  fn text(self) -> Text { "{@name}={kev_text(@low)}:{kev_text(@high)}" }
+}
+
+pub Window is FromText {
+  misfit = "must be NAME=LOW:HIGH, from 0 to 1000 keV with LOW below HIGH, as in Fe=6.2:6.6"
+
+  fn read(text: Str) -> Window? {
+    (name, range) = text.cut_last('=')
+    (low_text, high_text) = (try range).cut(':')
+    low = try Energy.of(try Kev.read(low_text))
+    high = try Energy.of(try Kev.read(try high_text))
+    if low < high { Window { name: try Name.of(name), low, high } } else { none }
+  }
+}
+
+// Counts outside the grid have no known energy, so a window can't reach past it.
+pub fn Window.is_inside(self, grid: Grid) -> Bool {
+  grid.scale.edge(0) <= @low and @high <= grid.scale.edge(grid.channels)
+}
+
+pub type Rate { pub readonly counts: Count, pub readonly live_ms: Int } where live_ms > 0
+
+// A channel that's partly in the window gives that part of its counts.
+pub fn rate_in(window: Window, sum: Sum) -> Rate {
+  require window.is_inside(sum.grid), sum.live_ms > 0
+
+  // A rate uses the live time of exactly the measurements that were summed.
+  claim result.live_ms == sum.members.values().sum(member => member.live_ms)
+  claim result.counts <= sum.total
+
+  counts = Spectrum(sum.grid.scale, sum.binned.channels).counts_between(window.low, window.high)
+  Rate { counts, live_ms: sum.live_ms }
+}
+
+const places = 4
+const parts = 10_000
+
+// Counts per live second, to the nearest ten-thousandth.
+fn Rate.parts_per_second(self) -> i128 {
+  claim 2 * (result * @live_ms - @counts * 10_000_000).abs() <= @live_ms
+
+  (2 * i128(@counts) * 1000 * parts + @live_ms) / (2 * i128(@live_ms))
+}
+
+pub fn Rate.per_second_text(self) -> Text {
+  scaled = @parts_per_second()
+  "{scaled / parts}.{Int(scaled % parts).zero_pad(places)}"
+}
+
+// One standard deviation of the rate, from counting noise alone.
+pub fn Rate.uncertainty_text(self) -> Text {
+  (F64(@counts).sqrt() * 1000.0 / F64(@live_ms)).to_fixed(places)
+}
