@@ -1,0 +1,120 @@
+// The summed spectra as CSV, and the report that the chemist reads.
+import csv
+import unicode { Align }
+import ./combine { Combined, Outcome }
+import ./energy { Kev, kev_text }
+import ./rates { Window, rate_in }
+import ./selection { Reason, Reference }
+
+pub fn write_spectra<E>(combined: Combined, add: fn([u8]) fails E) {
+  var writer = csv.Writer.for_people(',', line_ending: :lf)
+  writer.write_row(["sample", "live_seconds", "channel", "from_kev", "to_kev", "counts"])
+  add(writer.take_text())
+
+  for sample in combined.samples() {
+    sum = combined.sums[sample]
+    live = seconds_text(sum.live_ms)
+    edges = List.filled_by(sum.grid.channels + 1, n => kev_text(sum.grid.scale.edge(n)))
+    writer.write_row([sample, live, "below", "", edges[0], "{sum.binned.below}"])
+    for n, count in sum.binned.channels {
+      writer.write_row([sample, live, "{n}", edges[n], edges[n + 1], "{count}"])
+    }
+
+    writer.write_row([sample, live, "above", edges[sum.grid.channels], "", "{sum.binned.above}"])
+    add(writer.take_text())
+  }
+}
+
+pub fn report(combined: Combined, windows: [Window]) -> Text {
+  var tables: List<Text> = [reference_table(combined), outcome_table(combined), sum_table(combined)]
+  if not windows.is_empty() { tables.push(rate_table(combined, windows)) }
+  tables.join("\n")
+}
+
+fn reference_table(combined: Combined) -> Text {
+  rows = combined.references.map(reference => cells(["{reference.id}", verdict_text(reference)]))
+  laid_out(["Reference", "Verdict"], rows)
+}
+
+fn verdict_text(reference: Reference) -> Text {
+  match reference.verdict {
+    :accepted(scale) => {
+      "accepted: offset {ev_text(scale.offset, 1)} eV, gain {ev_text(scale.gain, 4)} eV"
+    }
+    :rejected(rejection) => "rejected: {rejection.message()}"
+    :disputed => "rejected: its copies differ"
+  }
+}
+
+fn outcome_table(combined: Combined) -> Text {
+  rows = combined.outcomes.map(outcome => {
+    cells([outcome.sample, "{outcome.id}", decision_text(outcome)])
+  })
+
+  laid_out(["Sample", "Measurement", "Outcome"], rows)
+}
+
+fn decision_text(outcome: Outcome) -> Text {
+  match outcome.decision {
+    :summed(id, _) if outcome.copies > 1 => "summed using {id} (once, of {outcome.copies} copies)"
+    :summed(id, _) => "summed using {id}"
+    :set_aside(reason) => "set aside: {reason_text(reason)}"
+  }
+}
+
+fn reason_text(reason: Reason) -> Text {
+  match reason {
+    :disputed => "its copies differ"
+    :bad_live_time => "its live time is zero or above its real time"
+    :no_reference => "no reference has its detector and calibration"
+    :distant_reference(id) => "nearest reference {id} is too far off in time"
+    :rejected_reference(id) => "nearest reference {id} was rejected"
+  }
+}
+
+fn sum_table(combined: Combined) -> Text {
+  rows = combined.samples().map(sample => {
+    sum = combined.sums[sample]
+    cells([
+      sample,
+      "{sum.members.size}",
+      seconds_text(sum.live_ms),
+      "{sum.binned.below}",
+      "{sum.binned.channels.sum()}",
+      "{sum.binned.above}",
+      "{sum.total}",
+    ])
+  })
+
+  laid_out(["Sample", "Summed", "Live s", "Below", "Inside", "Above", "Total"], rows, numbers: 6)
+}
+
+fn rate_table(combined: Combined, windows: [Window]) -> Text {
+  rows = combined.samples().flat_map(sample => windows.map(window => {
+    rate = rate_in(window, combined.sums[sample])
+    cells([
+      sample,
+      window.name,
+      "{kev_text(window.low)}-{kev_text(window.high)}",
+      "{rate.counts}",
+      rate.per_second_text(),
+      rate.uncertainty_text(),
+    ])
+  }))
+
+  laid_out(["Sample", "Window", "keV", "Counts", "Per live s", "+/-"], rows, numbers: 3)
+}
+
+fn cells(take row: List<Text>) -> List<Text> { row }
+
+// The last `numbers` columns are aligned to the right.
+fn laid_out(take header: List<Text>, take rows: List<List<Text>>, numbers: Int = 0) -> Text {
+  alignments = List.filled(header.size - numbers, Align.left) + List.filled(numbers, Align.right)
+  rows.insert(0, header)
+  unicode.format_table(rows, alignments)
+}
+
+type Seconds = Decimal(3)
+
+fn seconds_text(ms: Int) -> Text { Seconds.units(ms).text() }
+fn ev_text(value: Kev, places: Int) -> Text { (F64(value.units) / 1e6).to_fixed(places) }

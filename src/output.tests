@@ -1,0 +1,64 @@
+import ./energy { Grid, Scale }
+import ./fixtures { blank_reference_at, catalog_of, reference_at, run_of }
+import ./runs { Run }
+
+// This covers the second and third channels of a measurement whose offset has drifted to 0.1 keV.
+const grid = Grid { scale: Scale { offset: 0.12, gain: 0.02 }, channels: 2 }
+
+fn with_reference(held: [Run]) -> Combined {
+  combine.combine(catalog_of(held + [reference_at(0, offset: 0.1)]), fixtures.usual_policy, grid)
+}
+
+fn spectra_text(combined: Combined) -> Text {
+  var text = ""
+  write_spectra(combined, piece => text.add(piece.utf8_lossy()))
+  text
+}
+
+test "the spectra hold every count, by sample name" {
+  combined =
+    with_reference([run_of(:sample("B, fine"), 1, [1, 2, 3, 4]), run_of(:sample("=A"), 2, [5])])
+  expect spectra_text(combined) == """
+    sample,live_seconds,channel,from_kev,to_kev,counts
+    "'=A","40.000","below","","0.12","5"
+    "'=A","40.000","0","0.12","0.14","0"
+    "'=A","40.000","1","0.14","0.16","0"
+    "'=A","40.000","above","0.16","","0"
+    "B, fine",40.000,below,,0.12,1
+    "B, fine",40.000,0,0.12,0.14,2
+    "B, fine",40.000,1,0.14,0.16,3
+    "B, fine",40.000,above,0.16,,4
+
+    """
+}
+
+test "the report accounts for every run" {
+  twice = run_of(:sample("A"), 1, [1, 7, 9, 4])
+  combined = with_reference([
+    twice,
+    twice,
+    Run { ..run_of(:sample("A"), 2, [1]), live_ms: 0 },
+    blank_reference_at(60),
+    run_of(:sample("B"), 61, [1]),
+    run_of(:sample("B"), 600, [1]),
+  ])
+
+  expect report(combined, [Window { name: "Fe", low: 0.12, high: 0.16 }]) == """
+    Reference                Verdict
+    X1@1970-01-01T00:00:00Z  accepted: offset 100.0 eV, gain 20.0000 eV
+    X1@1970-01-01T01:00:00Z  rejected: no clear peak near 5 keV
+
+    Sample  Measurement              Outcome
+    A       X1@1970-01-01T00:01:00Z  summed using X1@1970-01-01T00:00:00Z (once, of 2 copies)
+    A       X1@1970-01-01T00:02:00Z  set aside: its live time is zero or above its real time
+    B       X1@1970-01-01T01:01:00Z  set aside: nearest reference X1@1970-01-01T01:00:00Z was rejected
+    B       X1@1970-01-01T10:00:00Z  set aside: nearest reference X1@1970-01-01T01:00:00Z is too far off in time
+
+    Sample  Summed  Live s  Below  Inside  Above  Total
+    A            1  40.000      1      16      4     21
+
+    Sample  Window  keV        Counts  Per live s     +/-
+    A       Fe      0.12-0.16      16      0.4000  0.1000
+
+    """
+}
