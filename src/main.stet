@@ -3,7 +3,7 @@ import cli
 import io
 import system
 import ./catalog { Catalog }
-import ./combine
+import ./combine { Combined }
 import ./drift { Tolerances }
 import ./energy { ChannelCount, Energy, Grid, Scale, Width, kev_text }
 import ./ore_file
@@ -65,6 +65,27 @@ fn check_windows(windows: [Window], grid: Grid) {
   fail bad_input("the window {outside} isn't inside the common channels, which cover {range}")
 }
 
+// This looks at the contents and not at the list of inputs, since `-o *.ore` takes a raw file for
+// the output without naming it as an input.
+fn is_ore_file(path: Path) -> Bool {
+  stat = io.stat(path) else return false
+  if stat.kind != :file { return false }
+
+  io.open(path).read_exact(0, ore_file.signature.size) is some(head)
+    and head == ore_file.signature.bytes
+}
+
+fn save_spectra(out: Path, combined: Combined) {
+  // Nothing is saved until the output has been found not to be a raw file.
+  claim before io.save_or_print(_, _) { is_ore_file(out) returned false }
+
+  if is_ore_file(out) {
+    fail bad_input("--out names an .ore file, which won't be overwritten")
+  }
+
+  io.save_or_print(out, add => output.write_spectra(combined, add))
+}
+
 fn read_catalog(files: [cli.File]) -> Catalog {
   var gathered = Catalog()
   for file in files {
@@ -89,7 +110,7 @@ fn run(options: Options) -> Status {
   if combined.outcomes.is_empty() { fail bad_input("there are no measurements to combine") }
 
   if options.out is some(out) {
-    io.save_or_print(out.path(), add => output.write_spectra(combined, add)) catch e {
+    save_spectra(out.path(), combined) catch io.Error(e) {
       fail output_failed("couldn't save the spectra: {e.unquoted()}")
     }
   }

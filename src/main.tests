@@ -90,3 +90,14 @@ test "two runs that save to one file don't mix their spectra" with scenarios {
     )
   )
 }
+
+test "a raw file is never overwritten, whether or not it's an input" with scenarios {
+  with_files(() => {
+    for out in ["a.ore", "b.ore"] {
+      before = scenarios.read_file_bytes(out)
+      expect run_command("-o {out} a.ore ref.ore")
+        == refusal("--out names an .ore file, which won't be overwritten")
+      expect scenarios.read_file_bytes(out) == before
+    }
+  })
+}
