@@ -20,3 +20,6 @@ pub fn Catalog.add(edit self, take run: Run) {
   entry.copies += 1
   entry.versions.push_unique(run)
 }
+
+// Returns false if there's no such run.
+pub fn Catalog.remove(edit self, id: RunId) -> Bool { @entries.swap_remove(id) is not none }

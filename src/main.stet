@@ -9,6 +9,7 @@ import ./energy { ChannelCount, Energy, Grid, Scale, Width, kev_text }
 import ./ore_file
 import ./output
 import ./rates { Window }
+import ./runs { RunId }
 import ./selection { Policy }
 import ./sums { TooManyCounts }
 
@@ -23,6 +24,7 @@ data Options {
   max_age: Age = 8h,              // the most time between a measurement and its reference
   max_shift: Width = 0.25,        // how far a reference's peak may have drifted from its line
   max_residual: Width = 0.02,     // how far it may be from its line after correction
+  excluded: List<RunId>,          // leave out a reference or a measurement, named as in the report
 }
 
 type Files = List<cli.File> where it.size > 0
@@ -36,6 +38,7 @@ Options is cli.Cli {
   step as "--step KEV"
   max_shift as "--max-shift KEV"
   max_residual as "--max-residual KEV"
+  excluded as "-x --exclude RUN"
 }
 
 fn Options.grid(self) -> Grid {
@@ -102,7 +105,14 @@ fn read_catalog(files: [cli.File]) -> Catalog {
 
 fn run(options: Options) -> Status {
   check_windows(options.windows, options.grid())
-  gathered = read_catalog(options.files)
+  var gathered = read_catalog(options.files)
+  excluded = Set.of(options.excluded).keys()
+  for id in excluded {
+    if not gathered.remove(id) {
+      fail bad_input("{id} can't be excluded, since no file holds it")
+    }
+  }
+
   combined = combine.combine(gathered, options.policy(), options.grid()) catch TooManyCounts(_) {
     fail bad_input("a sample has more than {Int.max_value()} counts")
   }
@@ -115,7 +125,7 @@ fn run(options: Options) -> Status {
     }
   }
 
-  io.with_stdout(add => add(output.report(combined, options.windows))) catch e {
+  io.with_stdout(add => add(output.report(combined, options.windows, excluded))) catch e {
     fail output_failed("the report is incomplete: {e.unquoted()}")
   }
 

@@ -101,3 +101,23 @@ test "a raw file is never overwritten, whether or not it's an input" with scenar
     }
   })
 }
+
+test "excluding a spoiled reference lets the next nearest serve" with scenarios {
+  with_files(() => {
+    write_file("blank.ore", file_of([blank_reference_at(9)]))
+    expect run_command("a.ore ref.ore blank.ore").exit_code == 1
+    ran = run_command("a.ore ref.ore blank.ore -x X1@1970-01-01T00:09:00Z")
+    without_it = run_command("a.ore ref.ore").stdout
+    expect ran == CommandResult { stdout: "Excluded\nX1@1970-01-01T00:09:00Z\n\n{without_it}" }
+  })
+}
+
+test "an excluded measurement isn't summed, and a mistyped one is refused" with scenarios {
+  with_files(() => {
+    exclude = "-x X1@1970-01-01T00:20:00Z"
+    ran = run_command("a.ore b.ore ref.ore {small_grid} {exclude} {exclude}")
+    expect ran.stdout.ends_with("A            1  40.000      1       5      4     10\n")
+    expect run_command("a.ore ref.ore {exclude}")
+      == refusal("X1@1970-01-01T00:20:00Z can't be excluded, since no file holds it")
+  })
+}

@@ -4,6 +4,7 @@ import unicode { Align }
 import ./combine { Combined, Outcome }
 import ./energy { Kev, kev_text }
 import ./rates { Window, rate_in }
+import ./runs { RunId }
 import ./selection { Reason, Reference }
 
 pub fn write_spectra<E>(combined: Combined, add: fn([u8]) fails E) {
@@ -25,8 +26,12 @@ pub fn write_spectra<E>(combined: Combined, add: fn([u8]) fails E) {
   }
 }
 
-pub fn report(combined: Combined, windows: [Window]) -> Text {
+pub fn report(combined: Combined, windows: [Window], excluded: [RunId] = []) -> Text {
   var tables: List<Text> = [reference_table(combined), outcome_table(combined), sum_table(combined)]
+  if not excluded.is_empty() {
+    tables.insert(0, laid_out(["Excluded"], excluded.map(id => cells(["{id}"]))))
+  }
+
   if not windows.is_empty() { tables.push(rate_table(combined, windows)) }
   tables.join("\n")
 }

@@ -17,6 +17,15 @@ pub RunId is Shown {
   fn text(self) -> Text { "{@detector}@{time.format(@started).replace(".000Z", "Z")}" }
 }
 
+pub RunId is FromText {
+  misfit = "must be DETECTOR@TIME, as the report prints it"
+
+  fn read(text: Str) -> RunId? {
+    (detector, started) = text.cut_last('@')
+    RunId { detector: try Name.of(detector), started: try time.parse(try started) }
+  }
+}
+
 // The detector's settings. `scale` is what it would have if it didn't drift, and `resolution` is
 // the full width of a peak at half its height.
 pub data Calibration { scale: Scale, resolution: Width }
