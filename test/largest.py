@@ -1,0 +1,31 @@
+#!/usr/bin/env python3
+"""Runs the built program on the widest, fullest spectra, and on a great many small ones."""
+import csv
+import os
+import subprocess
+import sys
+
+sys.path.insert(0, os.path.join(os.path.dirname(__file__), "..", "examples"))
+from simulate import calibration, measurement, reference, save
+
+
+def check(file, channels, gain, measurements):
+    spikes = [0] * channels
+    spikes[channels // 4] = spikes[channels // 2] = 2**32 - 1
+    lines = [channels // 4 * gain + 0.07, channels // 2 * gain + 0.09]
+    full = [2**32 - 1] * channels
+    records = [calibration("XRF1", 0, gain, gain)]
+    for n in range(measurements):
+        if n % 20 == 0:
+            records.append(reference(lines, 2 * n, 1, spikes))
+        records.append(measurement(f"S{n % 3}", 2 * n + 1, 1, full))
+
+    save(file, records)
+    arguments = f"{file} -o sums.csv --start 1 --step {gain / 2} --channels {channels}".split()
+    subprocess.run([os.environ["PROGRAM"], *arguments], stdout=subprocess.DEVNULL, check=True)
+    saved = sum(int(row["counts"]) for row in csv.DictReader(open("sums.csv")))
+    assert saved == measurements * sum(full), saved
+
+
+check("wide.ore", channels=65_536, gain=0.001, measurements=300)
+check("many.ore", channels=64, gain=0.25, measurements=100_000)
