@@ -5,7 +5,7 @@
   from the same detector and with the same calibration. If that one is rejected, the measurement is
   set aside even when a good one is further away, since the rejection may mean that the scale jumped.
 - **What makes a reference acceptable?** SPEC.md gives no numbers, so a chemist should confirm the
-  ones that were chosen.
+  ones in README.md.
 - **Should a rate have its background taken off?** It doesn't: a rate is all the counts in a window.
 
 ## Rules that must always hold
@@ -17,3 +17,20 @@
 5. No measurement enters a sum twice, however many files hold it.
 6. The order in which I name the files doesn't change a result.
 7. A damaged file never gives a result, and my raw files are never overwritten.
+
+## Other rules
+- A run is identified by its detector and start time. Identical copies count once. If copies differ
+  in any way, a measurement is set aside and a reference is rejected.
+- A measurement whose live time is zero, or above its real time, is set aside. A reference's live
+  time isn't used.
+- The time between runs is taken between their starts. Of two references that are equally near, the
+  earlier is used. A reference may be in any of the files.
+- Sample names are compared exactly, so `core-17` and `Core-17` are two samples.
+- A sample whose measurements were all set aside has no sum and no rates.
+- A count that's split evenly between two channels goes to the lower one.
+- A window that covers part of a common channel gets that part of its counts, rounded. A window that
+  reaches outside the common channels is refused.
+- One unreadable or damaged file stops the whole run. So does having no measurements at all, or an
+  `--exclude` that matches no run.
+- `--out` replaces any file but an .ore file. Without it, only the report is written.
+- In the CSV, a sample name that a spreadsheet would run as a formula gets a `'` before it.
