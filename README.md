@@ -65,5 +65,5 @@ It's also proved that the sums are saved only after a check that the output isn'
 
 Only tested: that check itself, reading files and refusing damaged ones, finding peaks, fitting and
 judging references, choosing the nearest and applying its scale, adding channel to channel, counting
-within a window, the text of the CSV and the report, that the order of files doesn't matter, and
-that a crash leaves the old CSV or the new one.
+within a window, the text of the CSV and the report, that a good measurement is accepted, that the
+order of files doesn't matter, and that a crash leaves the old CSV or the new one.

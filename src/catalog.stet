@@ -15,7 +15,16 @@ pub type Catalog { pub readonly entries: Map<RunId, Entry> }
 
 pub fn Catalog.new() -> Catalog { Catalog { entries: Map() } }
 
+spec fn Catalog.holds(self, run: Run) -> Bool {
+  @entries.get(run.id) is some(entry) and entry.versions.has(run)
+}
+
 pub fn Catalog.add(edit self, take run: Run) {
+  // No version of a run is lost or invented, so a conflict can't be hidden.
+  claim every other: Run {
+    @holds(other) == (other == old run or (old self).holds(other))
+  }
+
   edit entry = @entries.get_or_insert(run.id, Entry {})
   entry.copies += 1
   entry.versions.push_unique(run)
