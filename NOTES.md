@@ -32,5 +32,7 @@
   reaches outside the common channels is refused.
 - One unreadable or damaged file stops the whole run. So does having no measurements at all, or an
   `--exclude` that matches no run.
-- `--out` replaces any file but an .ore file. Without it, only the report is written.
+- `--out` replaces any file but one that may be raw: its name ends in `.ore` (in either case), it
+  begins with `ORES`, or it has a zero byte in its first 4,096. Without `--out`, only the report is
+  written.
 - In the CSV, a sample name that a spreadsheet would run as a formula gets a `'` before it.

@@ -68,22 +68,35 @@ fn check_windows(windows: [Window], grid: Grid) {
   fail bad_input("the window {outside} isn't inside the common channels, which cover {range}")
 }
 
-// This looks at the contents and not at the list of inputs, since `-o *.ore` takes a raw file for
-// the output without naming it as an input.
-fn is_ore_file(path: Path) -> Bool {
-  stat = io.stat(path) else return false
-  if stat.kind != :file { return false }
+// How much of an existing output is looked at for signs of a raw file.
+const head_size = 4096
 
-  io.open(path).read_exact(0, ore_file.signature.size) is some(head)
-    and head == ore_file.signature.bytes
+// Why the output mustn't be replaced.
+table Protected | description: Str {
+  ore_file      | "an .ore file"
+  binary_file   | "a binary file that may be a damaged .ore file"
+}
+
+// This looks at the file and not at the list of inputs, since `-o *.ore` takes a raw file for the
+// output without naming it as an input. Damage can spoil a signature, so the name counts too, and
+// so does a zero byte, which every record has and no CSV does.
+fn protection_of(path: Path) -> Protected? {
+  stat = io.stat(path) else return none
+  if stat.kind != :file { return none }
+  if path.display().lower_ascii().ends_with(".ore") { return :ore_file }
+
+  file = io.open(path)
+  head = file.read_exact(0, min(file.size(), head_size)) else fail file.error(:changed)
+  if head.starts_with(ore_file.signature) { return :ore_file }
+  if head.has(0) { :binary_file } else { none }
 }
 
 fn save_spectra(out: Path, combined: Combined) {
   // Nothing is saved until the output has been found not to be a raw file.
-  claim before io.save_or_print(_, _) { is_ore_file(out) returned false }
+  claim before io.save_or_print(_, _) { protection_of(out) returned none }
 
-  if is_ore_file(out) {
-    fail bad_input("--out names an .ore file, which won't be overwritten")
+  if protection_of(out) is some(protected) {
+    fail bad_input("--out names {protected.description}, which won't be overwritten")
   }
 
   io.save_or_print(out, add => output.write_spectra(combined, add))
