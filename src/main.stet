@@ -13,6 +13,14 @@ import ./runs { RunId }
 import ./selection { Policy }
 import ./sums { TooManyCounts }
 
+// No file is changed but the output, and that only after it's been found not to be a raw file.
+claim never uses files except [files.read, io.save_or_print]
+claim before io.save_or_print(out, _) { out is some(path) and protection_of(path) returned none }
+
+// Nothing is saved or reported once a file has turned out to be unreadable or damaged.
+claim before io.save_or_print(_, _) { io.read never failed and ore_file.decode never failed }
+claim before io.with_stdout(_) { io.read never failed and ore_file.decode never failed }
+
 // Corrects X-ray spectra for drift, sums them by sample, and reports count rates.
 data Options {
   files: Files,                   // the .ore files to combine
@@ -77,10 +85,28 @@ table Protected | description: Str {
   binary_file   | "a binary file that may be a damaged .ore file"
 }
 
+spec fn shows_a_raw_sign(name: Str, contents: [u8]) -> Bool {
+  name.lower_ascii().ends_with(".ore")
+    or contents.starts_with("ORES")
+    or any at in 0..min(contents.size, 4096) { contents[at] == 0 }
+}
+
 // This looks at the file and not at the list of inputs, since `-o *.ore` takes a raw file for the
 // output without naming it as an input. Damage can spoil a signature, so the name counts too, and
 // so does a zero byte, which every record has and no CSV does.
 fn protection_of(path: Path) -> Protected? {
+  claim never uses files except [files.read]
+
+  // A file is left unprotected only if there's no regular file there, or it shows none of the
+  // signs.
+  claim every contents: List<u8> {
+    if succeeds and result is none and io.holds(path.display(), contents) {
+      (any io.stat(looked_at) returned found {
+        looked_at == path and not (found is some(stat) and stat.kind == :file)
+      }) or not shows_a_raw_sign(path.display(), contents)
+    }
+  }
+
   stat = io.stat(path) else return none
   if stat.kind != :file { return none }
   if path.display().lower_ascii().ends_with(".ore") { return :ore_file }
@@ -92,9 +118,6 @@ fn protection_of(path: Path) -> Protected? {
 }
 
 fn save_spectra(out: Path, combined: Combined) {
-  // Nothing is saved until the output has been found not to be a raw file.
-  claim before io.save_or_print(_, _) { protection_of(out) returned none }
-
   if protection_of(out) is some(protected) {
     fail bad_input("--out names {protected.description}, which won't be overwritten")
   }

@@ -27,6 +27,14 @@ pub table Damage  | message: Str {
 data Setup { detector: Name, calibration: Calibration }
 
 pub fn decode(file: [u8]) -> List<Run> {
+  // A file gives runs only if its signature, its version and its checksum are right.
+  claim if succeeds {
+    file.size >= 10
+      and file.starts_with("ORES")
+      and little_endian(file[4..6]) == 1
+      and little_endian(file[file.size - 4..]) == crc.crc32(0, file[..file.size - 4])
+  }
+
   read_records(checked_records(file)) catch cursor.Error(_) { fail Damage.cut_short }
 }
 
