@@ -140,6 +140,16 @@ fn read_catalog(files: [cli.File]) -> Catalog {
 }
 
 fn run(options: Options) -> Status {
+  // The chemist's limits and channels are used just as they were given.
+  claim before combine.combine(_, policy, grid) {
+    policy.max_age == options.max_age
+      and policy.tolerances.max_shift == options.max_shift
+      and policy.tolerances.max_residual == options.max_residual
+      and grid.scale.offset == options.start
+      and grid.scale.gain == options.step
+      and grid.channels == options.channels
+  }
+
   check_windows(options.windows, options.grid())
   var gathered = read_catalog(options.files)
   excluded = Set.of(options.excluded).keys()

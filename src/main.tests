@@ -2,7 +2,9 @@
 import server/scenarios {
   CommandResult, check_all_or_nothing, check_concurrent, read_file, run_command, write_file,
 }
-import ./fixtures { blank_reference_at, file_of, reference_at, run_of }
+import ./energy { Kev }
+import ./fixtures { blank_reference_at, counts_of_lines, file_of, id_at, reference_at, run_of }
+import ./runs { Run }
 
 // Two common channels, which match the second and third of a corrected measurement.
 const small_grid = "--start 0.12 --channels 2"
@@ -43,6 +45,80 @@ test "a measurement that's set aside gives no counts or live time, and exit code
     expect ran.stdout.ends_with("A            1  40.000      1       5      4     10\n")
     expect run_command("a.ore").stdout.contains("no reference has its detector and calibration")
     expect run_command("a.ore ref.ore --max-shift 0.09").stdout.contains("no clear peak near 5 keV")
+  })
+}
+
+// Whether a.ore's measurement, which starts at minute 10, is summed with this as its reference.
+fn is_summed_using(reference: Run, options: Str = "") -> Bool {
+  write_file("only.ore", file_of([reference]))
+  ran = run_command("a.ore only.ore {options}")
+  is_summed = ran.stdout.contains("summed using")
+  expect (ran.exit_code, ran.stderr) == (if is_summed { 0 } else { 1 }, "")
+  is_summed
+}
+
+fn reference_after(age: Duration) -> Run {
+  Run { ..reference_at(0), id: RunId { ..id_at(0), started: id_at(10).started + age } }
+}
+
+test "a reference may be as far off in time as --max-age, which is 8h by default" with scenarios {
+  (options, limit) = each(("", 8h), ("--max-age 1s", 1s), ("--max-age 9000h", 9000h))
+  with_files(() => {
+    expect is_summed_using(reference_after(limit), options)
+    expect not is_summed_using(reference_after(limit + 1ms), options)
+  })
+}
+
+test "a peak may drift by --max-shift, which is 0.25 keV by default" with scenarios {
+  (options, limit) = each(("", Kev(0.25)), ("--max-shift 0.005", 0.005), ("--max-shift 2", 2))
+  with_files(() => {
+    expect is_summed_using(reference_at(0, offset: limit - 0.001), options)
+    expect not is_summed_using(reference_at(0, offset: limit + 0.001), options)
+  })
+}
+
+// The best straight line misses its middle peak by `residual`, and the outer two by half of that.
+fn bent_reference(residual: Kev) -> Run {
+  middle = Kev(10) + Kev.units(residual.units * 3 / 2)
+  run_of(:reference([5, 10, 15]), 0, counts_of_lines([5, middle, 15]))
+}
+
+test "the fit may miss a line by --max-residual, which is 0.02 keV by default" with scenarios {
+  (options, limit) = each(
+    ("", Kev(0.02)),
+    ("--max-residual 0.002", 0.002),
+    ("--max-residual 0.6 --max-shift 1", 0.6),
+  )
+
+  with_files(() => {
+    expect is_summed_using(bent_reference(Kev.units(limit.units * 95 / 100)), options)
+    expect not is_summed_using(bent_reference(Kev.units(limit.units * 105 / 100)), options)
+  })
+}
+
+// The rows that are saved for b.ore, which has 10, 20, 30 and 40 counts from 0.1 to 0.18 keV.
+fn saved_rows(options: Str) -> List<Text> {
+  expect run_command("b.ore ref.ore -o sums.csv {options}").exit_code == 0
+  saved = read_file("sums.csv") else panic("it was saved")
+  saved.lines()[1..].map(row => copy row.trim_prefix("A,40.000,"))
+}
+
+test "the common channels are 2,048 of 0.02 keV from 0 by default" with scenarios {
+  with_files(() => {
+    rows = saved_rows("")
+    expect rows[..2] == ["below,,0,0", "0,0,0.02,0"]
+    expect rows[2048..] == ["2047,40.94,40.96,0", "above,40.96,,0"]
+  })
+}
+
+test "the common channels may be finer or coarser than the detector's" with scenarios {
+  with_files(() => {
+    expect saved_rows("--start 0.12 --step 0.005 --channels 2")
+      == ["below,,0.12,10", "0,0.12,0.125,5", "1,0.125,0.13,5", "above,0.13,,80"]
+    expect saved_rows("--start 0.12 --step 0.000000001 --channels 1")
+      == ["below,,0.12,10", "0,0.12,0.120000001,0", "above,0.120000001,,90"]
+    expect saved_rows("--start 0.11 --step 1000 --channels 1")
+      == ["below,,0.11,5", "0,0.11,1000.11,95", "above,1000.11,,0"]
   })
 }
 
