@@ -53,6 +53,12 @@ fn find_anchors(
   calibration: Calibration,
   max_shift: Width,
 ) -> List<Anchor> {
+  // Peaks are looked for at the calibration's resolution, rounded up to whole channels.
+  claim before peaks.find(_, width) {
+    gain = calibration.scale.gain.units
+    (width - 1) * gain < calibration.resolution.units <= width * gain
+  }
+
   Calibration { scale, resolution } = calibration
   positions = peaks.find(counts, resolution.units.ceil_div(scale.gain.units))
   var anchors = List<Anchor>()

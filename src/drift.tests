@@ -49,3 +49,29 @@ test "peaks have to lie on a straight line" {
   lenient = Tolerances { ..usual, max_residual: 0.05 }
   expect judged(bent, [5, 10, 15], lenient).offset.round(2, :half_up) == -0.02
 }
+
+// Empty channels, but for flat peaks that are `width` channels wide and begin at these channels.
+fn flat_peaks(starts: [Int], width: Int, height: u32) -> RawCounts {
+  List.filled_by(4096, channel => {
+    if starts.any(start => start <= channel < start + width) { height } else { 0 }
+  })
+}
+
+test "broad, faint peaks are found if the calibration's resolution is as broad" {
+  scale = Scale { offset: 0, gain: 0.005 }
+  counts = flat_peaks([967, 2967], 66, height: 1)
+  expect corrected_scale(counts, [5, 15], Calibration { scale, resolution: 0.33 }, usual) == scale
+  expect corrected_scale(
+    counts,
+    [5, 15],
+    Calibration { scale, resolution: 0.32 },
+    usual,
+  ) fails :no_peak(5)
+}
+
+test "narrow peaks that lie close together are told apart at a fine resolution" {
+  scale = Scale { offset: 0, gain: 0.1 }
+  counts = flat_peaks([50, 54], 1, height: 100)
+  calibration = Calibration { scale, resolution: each(Kev(0.1), 0.001) }
+  expect corrected_scale(counts, [5.05, 5.45], calibration, usual) == scale
+}

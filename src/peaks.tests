@@ -42,3 +42,14 @@ test "peaks are in order and inside the spectrum" (counts: RawCounts, width: u8)
   expect found.all(position => 0.0 < position < F64(counts.size))
   for index in 1..found.size { expect found[index - 1] < found[index] }
 }
+
+// These 65 counts are just enough for a peak, but only to a window that takes them all in.
+test "a peak is looked for at the width that's given" {
+  width = each(3, 9, 65, 1001, 9001)
+  var counts = List.filled(7 * width, u32(0))
+  counts[3 * width] = 1
+  counts[3 * width + width / 2] = 63
+  counts[4 * width - 1] = 1
+  expect find(counts, width) == [3.5 * F64(width)]
+  expect find(counts, width - 1).is_empty()
+}
