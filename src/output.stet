@@ -37,11 +37,15 @@ pub fn report(combined: Combined, windows: [Window], excluded: [RunId] = []) -> 
 }
 
 fn reference_table(combined: Combined) -> Text {
-  rows = combined.references.map(reference => cells(["{reference.id}", verdict_text(reference)]))
+  var rows =
+    combined.references.map(reference => cells(["{reference.id}", verdict_text(reference)]))
+  rows.dedup()  // A disputed reference is in the list once for each of its versions.
   laid_out(["Reference", "Verdict"], rows)
 }
 
 fn verdict_text(reference: Reference) -> Text {
+  claim result.starts_with(if reference.verdict is :accepted(_) { "accepted" } else { "rejected" })
+
   match reference.verdict {
     :accepted(scale) => {
       "accepted: offset {ev_text(scale.offset, 1)} eV, gain {ev_text(scale.gain, 4)} eV"
@@ -60,6 +64,8 @@ fn outcome_table(combined: Combined) -> Text {
 }
 
 fn decision_text(outcome: Outcome) -> Text {
+  claim result.starts_with(if outcome.decision is :summed(_, _) { "summed" } else { "set aside" })
+
   match outcome.decision {
     :summed(id, _) if outcome.copies > 1 => "summed using {id} (once, of {outcome.copies} copies)"
     :summed(id, _) => "summed using {id}"

@@ -1,5 +1,5 @@
 import ./energy { Grid, Scale }
-import ./fixtures { blank_reference_at, catalog_of, reference_at, run_of }
+import ./fixtures { blank_reference_at, catalog_of, counts_of_lines, id_at, reference_at, run_of }
 import ./runs { Run }
 
 // This covers the second and third channels of a measurement whose offset has drifted to 0.1 keV.
@@ -59,6 +59,50 @@ test "the report accounts for every run" {
 
     Sample  Window  keV        Counts  Per live s     +/-
     A       Fe      0.12-0.16      16      0.4000  0.1000
+
+    """
+}
+
+test "the report says why each reference was rejected" {
+  combined = with_reference([
+    reference_at(1),
+    reference_at(1, offset: 0.1),
+    run_of(:reference([5]), 2, counts_of_lines([5])),
+    run_of(:reference([5, 15]), 3, counts_of_lines([5])),
+    run_of(:reference([5, 15]), 4, counts_of_lines([4.8, 5.2, 15])),
+    run_of(:reference([5, 6]), 5, counts_of_lines([4.9, 6.1])),
+    run_of(:reference([5, 10, 15]), 6, counts_of_lines([5, 10.06, 15])),
+  ])
+
+  expect reference_table(combined) == """
+    Reference                Verdict
+    X1@1970-01-01T00:00:00Z  accepted: offset 100.0 eV, gain 20.0000 eV
+    X1@1970-01-01T00:01:00Z  rejected: its copies differ
+    X1@1970-01-01T00:02:00Z  rejected: fewer than two known lines
+    X1@1970-01-01T00:03:00Z  rejected: no clear peak near 15 keV
+    X1@1970-01-01T00:04:00Z  rejected: peaks and lines don't pair off near 5 keV
+    X1@1970-01-01T00:05:00Z  rejected: the fitted scale is too far from the calibration
+    X1@1970-01-01T00:06:00Z  rejected: the fitted scale misses the line at 10 keV
+
+    """
+}
+
+test "the report says when copies differ, or there's no reference" {
+  combined = with_reference([
+    run_of(:sample("A"), 1, [1]),
+    run_of(:sample("A"), 1, [2]),
+    reference_at(60),
+    run_of(:sample("B"), 60, [1]),
+    run_of(:sample("B"), 61, [1]),
+    Run { ..run_of(:sample("C"), 1, [1]), id: RunId { ..id_at(1), detector: "X2" } },
+  ])
+
+  expect outcome_table(combined) == """
+    Sample  Measurement              Outcome
+    A       X1@1970-01-01T00:01:00Z  set aside: its copies differ
+    B       X1@1970-01-01T01:00:00Z  set aside: its copies differ
+    B       X1@1970-01-01T01:01:00Z  set aside: nearest reference X1@1970-01-01T01:00:00Z was rejected
+    C       X2@1970-01-01T00:01:00Z  set aside: no reference has its detector and calibration
 
     """
 }
