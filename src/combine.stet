@@ -23,18 +23,21 @@ spec fn is_summed(by_sample: Map<Name, Sum>, sample: Name, id: RunId) -> Bool {
 
 pub fn combine(gathered: Catalog, policy: Policy, grid: Grid) -> Combined {
   // A sum holds only accepted measurements of its own sample, with the counts and live time that
-  // were read for them.
+  // were read for them, and each on its own reference's scale.
   claim if succeeds {
     every sample, sum in result.sums {
       every id, member in sum.members {
         gathered.entries.get(id) is some(entry)
           and entry.versions is [run]
           and run.subject == :sample(sample)
-          and decide(run, result.references, policy) is :summed(_, _)
-          and member.counts == run.counts.sum()
-          and member.live_ms == run.live_ms
+          and decide(run, result.references, policy) is :summed(_, scale)
+          and member.is_made_from(run, scale)
       }
     }
+  }
+
+  claim if succeeds {
+    every _, sum in result.sums { sum.grid == grid }
   }
 
   // No accepted measurement is left out.

@@ -1,6 +1,7 @@
 import ./energy { Kev, Scale }
 import ./fixtures { blank_reference_at, catalog_of, counts_of_lines, id_at, reference_at, run_of }
 import ./runs { Run }
+import ./spectrum { Binned }
 
 const grid = Grid { scale: Scale { offset: 1, gain: 0.02 }, channels: 500 }
 
@@ -73,8 +74,22 @@ test "a sum agrees with a plain model" (records: List<(Slot, Kind)>) {
   expect sum.live_ms == slots.sum(slot => 1 << slot)
 }
 
+// All of a Sum but its proof-only spectra, which have no `==`.
+data Stored { grid: Grid, members: Set<(RunId, Int, u32)>, binned: Binned, totals: (Int, Int) }
+
+fn stored_part(sum: Sum) -> Stored {
+  members = Set.of(sum.members.map((id, member) => (id, Int(member.counts), member.live_ms)))
+  Stored { grid: sum.grid, members, binned: sum.binned, totals: (sum.total, sum.live_ms) }
+}
+
+fn Combined.stored(self) -> Map<Name, Stored> {
+  Map.of(@samples(), sample => (sample, stored_part(@sums[sample])))
+}
+
 test "neither order nor repetition changes a sum" (records: List<(Slot, Kind)>) {
   held = records.map(((slot, kind)) => run_in(slot, kind))
-  expect combined(held.reversed()) == combined(held)
-  expect combined(held + held).sums == combined(held).sums
+  (forward, backward) = (combined(held), combined(held.reversed()))
+  expect backward.references == forward.references and backward.outcomes == forward.outcomes
+  expect backward.stored() == forward.stored()
+  expect combined(held + held).stored() == forward.stored()
 }

@@ -16,6 +16,7 @@ pub data Scale { offset: Offset, gain: Width }
 
 pub fn Scale.edge(self, channel: Int) -> Kev {
   require 0 <= channel <= max_channels
+  claim result.units == @offset.units + @gain.units * channel
 
   Kev.units(@offset.units + @gain.units * channel)
 }

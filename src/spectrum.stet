@@ -54,9 +54,25 @@ pub spec fn Spectrum.rounds_to(self, energy: Kev, count: Int) -> Bool {
   2 * (count * gain - exact_times_gain).abs() <= gain
 }
 
+// The whole number that's nearest to the exact count below this energy. A half goes up.
+pub spec fn Spectrum.nearest_below(self, energy: Kev) -> Int {
+  opaque
+
+  gain = @scale.gain.units
+  exact_times_gain = overlaps(@counts, gain, energy.units - @scale.offset.units)
+  (2 * exact_times_gain + gain) / (2 * gain)
+}
+
+// The whole counts that belong in one of a grid's channels.
+pub spec fn Spectrum.in_channel(self, grid: Grid, channel: Int) -> Int {
+  if channel < 0 or channel >= grid.channels { return 0 }
+  @nearest_below(grid.scale.edge(channel + 1)) - @nearest_below(grid.scale.edge(channel))
+}
+
 // Takes each channel's counts to be spread evenly across it, and rounds to the nearest count.
 pub fn Spectrum.counts_below(self, energy: Kev) -> Count {
   claim @rounds_to(energy, result)
+  claim result == @nearest_below(energy)
 
   distance = energy.units - @scale.offset.units
   proof only_one_channel_is_split(@counts, @scale.gain.units, distance)
@@ -88,6 +104,8 @@ pub fn Binned.add(edit self, other: Binned) {
   require other.channels.size == @channels.size
   claim @channels.size == other.channels.size
   claim @total() == (old self).total() + other.total()
+  claim @below == old @below + other.below and @above == old @above + other.above
+  claim every n in 0..@channels.size { @channels[n] == (old @channels)[n] + other.channels[n] }
 
   @below += other.below
   for channel, count in other.channels { @channels[channel] += count }
@@ -104,6 +122,10 @@ pub fn Spectrum.rebin(self, grid: Grid) -> Binned {
   claim every n in 0..=grid.channels {
     @rounds_to(grid.scale.edge(n), result.below + result.channels[..n].sum())
   }
+
+  claim result.below == @nearest_below(grid.scale.edge(0))
+  claim every n in 0..grid.channels { result.channels[n] == @in_channel(grid, n) }
+  claim result.above == @counts.sum() - @nearest_below(grid.scale.edge(grid.channels))
 
   below = @counts_below(grid.scale.edge(0))
   var channels = List<Count>(), placed = below

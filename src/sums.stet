@@ -3,8 +3,15 @@ import ./energy { Grid, Scale }
 import ./runs { Run, RunId }
 import ./spectrum { Binned, Count, Spectrum }
 
-// What one measurement brought to a sum.
-pub data Member { counts: Count, live_ms: u32 }
+// What one measurement brought to a sum. `spectrum` is its own channels, on its corrected scale.
+pub data Member { counts: Count, live_ms: u32, spectrum: ProofOnly<Spectrum> }
+
+pub spec fn Member.is_made_from(self, run: Run, scale: Scale) -> Bool {
+  @counts == run.counts.sum()
+    and @live_ms == run.live_ms
+    and @spectrum.scale == scale
+    and @spectrum.counts == run.counts.map(count => Count(count))
+}
 
 pub data TooManyCounts {}
 
@@ -20,6 +27,17 @@ pub type Sum {
   claim @total == @members.values().sum(member => member.counts)
   claim @live_ms == @members.values().sum(member => member.live_ms)
 
+  // Each channel is the members' rebinned channels added together, and so are the two ends.
+  claim every n in 0..@grid.channels {
+    @binned.channels[n] == @members.values().sum(member => member.spectrum.in_channel(@grid, n))
+  }
+
+  claim @binned.below
+    == @members.values().sum(member => member.spectrum.nearest_below(@grid.scale.edge(0)))
+  claim @binned.above == @members.values().sum(member => {
+    member.counts - member.spectrum.nearest_below(@grid.scale.edge(@grid.channels))
+  })
+
 pub fn Sum.new(grid: Grid) -> Sum {
   channels = List.filled(grid.channels, Count(0))
   Sum { grid, members: Map(), binned: Binned { below: 0, channels, above: 0 } }
@@ -30,19 +48,21 @@ pub fn Sum.add(edit self, run: Run, scale: Scale) {
   // No measurement enters a sum twice.
   proved require not @members.has(run.id)
   claim if succeeds {
-    @members.get(run.id) is some(member)
-      and member.counts == run.counts.sum()
-      and member.live_ms == run.live_ms
+    @members.get(run.id) is some(member) and member.is_made_from(run, scale)
   }
+
+  claim fails == (old @total + run.counts.sum() > Int.max_value())
+  claim @grid == old @grid
 
   claim every other: RunId {
     other == run.id or @members.get(other) == (old @members).get(other)
   }
 
   counts: List<Count> = run.counts.map(count => Count(count))
-  member = Member { counts: counts.sum(), live_ms: run.live_ms }
+  corrected = Spectrum(scale, counts)
+  member = Member { counts: counts.sum(), live_ms: run.live_ms, spectrum: proof_only(corrected) }
   @total = @total.checked_add(member.counts) else fail TooManyCounts {}
-  @binned.add(Spectrum(scale, counts).rebin(@grid))
+  @binned.add(corrected.rebin(@grid))
   @live_ms += member.live_ms
   @members[run.id] = member
 }
