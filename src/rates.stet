@@ -1,7 +1,7 @@
 // Count rates in the energy windows that the chemist chooses.
 import ./energy { Energy, Grid, Kev, kev_text }
 import ./runs { Name }
-import ./spectrum { Count, Spectrum }
+import ./spectrum { Count, Spectrum, nearest_count_below }
 import ./sums { Sum }
 
 pub data Window { name: Name, low: Energy, high: Energy } where low < high
@@ -36,6 +36,27 @@ pub fn rate_in(window: Window, sum: Sum) -> Rate {
   // A rate uses the live time of exactly the measurements that were summed.
   claim result.live_ms == sum.members.values().sum(member => member.live_ms)
   claim result.counts <= sum.total
+
+  // Its counts are the sum's counts below the window's top, less those below its bottom.
+  claim result.counts
+    == nearest_count_below(sum.grid.scale, sum.binned.channels, window.high)
+      - nearest_count_below(sum.grid.scale, sum.binned.channels, window.low)
+
+  // A window of whole channels has just what the chemist gets by adding up those channels.
+  claim every first in 0..sum.grid.channels {
+    every end in first..=sum.grid.channels {
+      if window.low == sum.grid.scale.edge(first) and window.high == sum.grid.scale.edge(end) {
+        result.counts == sum.binned.channels[first..end].sum()
+      }
+    }
+  }
+
+  prove every n in 0..=sum.grid.channels {
+    nearest_count_below(sum.grid.scale, sum.binned.channels, sum.grid.scale.edge(n))
+      == sum.binned.channels[..n].sum()
+  } by {
+    spectrum.no_channel_is_split_at_an_edge(sum.grid.scale, sum.binned.channels, n)
+  }
 
   counts = Spectrum(sum.grid.scale, sum.binned.channels).counts_between(window.low, window.high)
   Rate { counts, live_ms: sum.live_ms }

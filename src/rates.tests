@@ -40,3 +40,17 @@ test "a rate is rounded once, however large or small it is" {
   expect Rate { counts: Int.max_value(), live_ms: 1 }.per_second_text()
     == "9223372036854775807000.0000"
 }
+
+type Tenth = Int where 0 <= it <= 30
+
+test "a window agrees with counting tenths of channels" (tenths: [u32; 3], a: Tenth, b: Tenth) {
+  if a == b { return }
+
+  var sum = Sum(grid)
+  for minute in 0..10 { sum.add(run_of(:sample("A"), minute, tenths), grid.scale) }
+  (first, end) = (min(a, b), max(a, b))
+  window = between(Kev.units((10 + first) * 100_000_000), Kev.units((10 + end) * 100_000_000))
+  var counted = 0
+  for tenth in first..end { counted += tenths[tenth / 10] }
+  expect rate_in(window, sum).counts == counted
+}

@@ -2,7 +2,7 @@
 //
 // Each new channel gets the difference between the counts below its two edges. Only those running
 // totals are rounded, so the roundings cancel and no count can be lost.
-import ./energy { Grid, Kev, Scale }
+import ./energy { Grid, Kev, Scale, max_channels }
 
 pub type Count = Int where it >= 0
 
@@ -55,12 +55,22 @@ pub spec fn Spectrum.rounds_to(self, energy: Kev, count: Int) -> Bool {
 }
 
 // The whole number that's nearest to the exact count below this energy. A half goes up.
-pub spec fn Spectrum.nearest_below(self, energy: Kev) -> Int {
+pub spec fn nearest_count_below(scale: Scale, counts: [Count], energy: Kev) -> Int {
   opaque
 
-  gain = @scale.gain.units
-  exact_times_gain = overlaps(@counts, gain, energy.units - @scale.offset.units)
-  (2 * exact_times_gain + gain) / (2 * gain)
+  gain = scale.gain.units
+  (2 * overlaps(counts, gain, energy.units - scale.offset.units) + gain) / (2 * gain)
+}
+
+pub spec fn Spectrum.nearest_below(self, energy: Kev) -> Int {
+  nearest_count_below(@scale, @counts, energy)
+}
+
+pub proof fn no_channel_is_split_at_an_edge(scale: Scale, counts: [Count], channel: Int) {
+  require 0 <= channel <= counts.size <= max_channels
+  claim nearest_count_below(scale, counts, scale.edge(channel)) == counts[..channel].sum()
+
+  only_one_channel_is_split(counts, scale.gain.units, scale.gain.units * channel)
 }
 
 // The whole counts that belong in one of a grid's channels.
@@ -73,6 +83,7 @@ pub spec fn Spectrum.in_channel(self, grid: Grid, channel: Int) -> Int {
 pub fn Spectrum.counts_below(self, energy: Kev) -> Count {
   claim @rounds_to(energy, result)
   claim result == @nearest_below(energy)
+  claim result <= @counts.sum()
 
   distance = energy.units - @scale.offset.units
   proof only_one_channel_is_split(@counts, @scale.gain.units, distance)
@@ -89,6 +100,7 @@ pub fn Spectrum.counts_below(self, energy: Kev) -> Count {
 
 pub fn Spectrum.counts_between(self, low: Kev, high: Kev) -> Count {
   require low <= high
+  claim result == @nearest_below(high) - @nearest_below(low)
 
   @counts_below(high) - @counts_below(low)
 }
