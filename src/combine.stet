@@ -22,6 +22,20 @@ spec fn is_summed(by_sample: Map<Name, Sum>, sample: Name, id: RunId) -> Bool {
 }
 
 pub fn combine(gathered: Catalog, policy: Policy, grid: Grid) -> Combined {
+  // The references are the catalog's, and one is accepted only if it's undisputed and passes the
+  // checks.
+  claim if succeeds {
+    selection.are_references_of(result.references, gathered, policy)
+  }
+
+  claim if succeeds {
+    every reference in result.references {
+      if reference.verdict is :accepted(scale) {
+        selection.is_sound(gathered, reference.id, scale, policy)
+      }
+    }
+  }
+
   // A sum holds only accepted measurements of its own sample, with the counts and live time that
   // were read for them, and each on its own reference's scale.
   claim if succeeds {

@@ -30,37 +30,82 @@ pub fn Rejection.message(self) -> Text {
 // A known line, and the position of its peak in channels.
 data Anchor { line: Energy, position: F64 }
 
+// Whether this scale puts a position in channels within `limit` of a line.
+spec fn is_near(scale: Scale, position: F64, line: Energy, limit: Width) -> Bool {
+  energy = F64(scale.offset.units) + F64(scale.gain.units) * position
+  (energy - F64(line.units)).abs() <= F64(limit.units)
+}
+
+// The peak that's within `limit` of a line, if there's exactly one.
+spec fn only_peak(positions: [F64], scale: Scale, line: Energy, limit: Width) -> F64? {
+  [peak] = positions.filter(position => is_near(scale, position, line, limit)) else return none
+  peak
+}
+
+// What's asked of a reference whose peaks were found at `positions`, and of its fitted scale.
+pub spec fn passes_checks(
+  positions: [F64],
+  lines: [Energy],
+  nominal: Scale,
+  fitted: Scale,
+  tolerances: Tolerances,
+) -> Bool {
+  lines.size >= 2
+    and 95 * nominal.gain.units <= 100 * fitted.gain.units <= 105 * nominal.gain.units
+    and every n, line in lines {
+      only_peak(positions, nominal, line, tolerances.max_shift) is some(peak)
+        and is_near(fitted, peak, line, tolerances.max_residual)
+        and every earlier in lines[..n] {
+          only_peak(positions, nominal, earlier, tolerances.max_shift) != peak
+        }
+    }
+}
+
 pub fn corrected_scale(
   counts: RawCounts,
   lines: [Energy],
   calibration: Calibration,
   tolerances: Tolerances,
 ) -> Scale {
+  claim if succeeds {
+    passes_checks(peaks_of(counts, calibration), lines, calibration.scale, result, tolerances)
+  }
+
   if lines.size < 2 { fail Rejection.too_few_lines }
 
-  anchors = find_anchors(counts, lines, calibration, tolerances.max_shift)
+  anchors =
+    find_anchors(peaks_of(counts, calibration), lines, calibration.scale, tolerances.max_shift)
   scale = fit(anchors) else fail Rejection.implausible_scale
   if not is_plausible(scale.gain, calibration.scale.gain) { fail Rejection.implausible_scale }
 
-  worst = anchors.max_by(anchor => anchor.miss(scale)) else panic("each line has an anchor")
-  if not worst.is_within(tolerances.max_residual, scale) { fail Rejection.poor_fit(worst.line) }
+  if not anchors.all(anchor => anchor.is_within(tolerances.max_residual, scale)) {
+    worst = anchors.max_by(anchor => anchor.miss(scale)) else panic("each line has an anchor")
+    fail Rejection.poor_fit(worst.line)
+  }
+
   scale
 }
 
-fn find_anchors(
-  counts: RawCounts,
-  lines: [Energy],
-  calibration: Calibration,
-  max_shift: Width,
-) -> List<Anchor> {
+pub fn peaks_of(counts: RawCounts, calibration: Calibration) -> List<F64> {
   // Peaks are looked for at the calibration's resolution, rounded up to whole channels.
   claim before peaks.find(_, width) {
     gain = calibration.scale.gain.units
     (width - 1) * gain < calibration.resolution.units <= width * gain
   }
 
-  Calibration { scale, resolution } = calibration
-  positions = peaks.find(counts, resolution.units.ceil_div(scale.gain.units))
+  peaks.find(counts, calibration.resolution.units.ceil_div(calibration.scale.gain.units))
+}
+
+fn find_anchors(positions: [F64], lines: [Energy], scale: Scale, max_shift: Width) -> List<Anchor> {
+  claim if succeeds { result.size == lines.size }
+  claim if succeeds {
+    every n, anchor in result {
+      anchor.line == lines[n]
+        and identical(only_peak(positions, scale, lines[n], max_shift), some(anchor.position))
+        and every earlier in result[..n] { earlier.position != anchor.position }
+    }
+  }
+
   var anchors = List<Anchor>()
   for line in lines {
     nearby = positions.filter(position => Anchor { line, position }.is_within(max_shift, scale))

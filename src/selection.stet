@@ -19,11 +19,63 @@ pub type Reason =
   | distant_reference(RunId)
   | rejected_reference(RunId)
 
+// Whether this is the verdict on one of the catalog's references.
+spec fn Reference.is_from(self, gathered: Catalog, policy: Policy) -> Bool {
+  entry = gathered.entries.get(@id) else return false
+  any run in entry.versions {
+    run.subject is :reference(lines)
+      and @calibration == run.calibration
+      and @verdict == if entry.versions.size == 1 { judge(run, lines, policy) } else { :disputed }
+  }
+}
+
+// Whether each of these runs that's a reference has a verdict in the list.
+spec fn are_listed(held: [Run], references: [Reference]) -> Bool {
+  every run in held {
+    if run.subject is :reference(_) {
+      any reference in references {
+        reference.id == run.id and reference.calibration == run.calibration
+      }
+    }
+  }
+}
+
+// Whether these are the verdicts on all the catalog's references, and on nothing else.
+pub spec fn are_references_of(references: [Reference], gathered: Catalog, policy: Policy) -> Bool {
+  (every reference in references { reference.is_from(gathered, policy) })
+    and every _, entry in gathered.entries { are_listed(entry.versions, references) }
+}
+
+// Whether the catalog has just one version of this run, which is a reference that passes the checks
+// with `scale` as its fitted scale.
+pub spec fn is_sound(gathered: Catalog, id: RunId, scale: Scale, policy: Policy) -> Bool {
+  entry = gathered.entries.get(id) else return false
+  [run] = entry.versions else return false
+  :reference(lines) = run.subject else return false
+  positions = drift.peaks_of(run.counts, run.calibration)
+  drift.passes_checks(positions, lines, run.calibration.scale, scale, policy.tolerances)
+}
+
 // Returns the references in the order of their ids.
 pub fn judge_references(gathered: Catalog, policy: Policy) -> List<Reference> {
+  claim are_references_of(result, gathered, policy)
+  claim every reference in result {
+    if reference.verdict is :accepted(scale) { is_sound(gathered, reference.id, scale, policy) }
+  }
+
   var references = List<Reference>()
   for id, entry in gathered.entries {
-    for run in entry.versions {
+    invariant every reference in references { reference.is_from(gathered, policy) }
+    invariant every done, earlier in gathered.entries {
+      _rest.has(done) or are_listed(earlier.versions, references)
+    }
+
+    spec before = references
+    for n, run in entry.versions {
+      invariant every reference in references { reference.is_from(gathered, policy) }
+      invariant before.is_prefix_of(references)
+      invariant are_listed(entry.versions[..n], references)
+
       :reference(lines) = run.subject else continue
       verdict: Verdict = if entry.is_disputed() { :disputed } else { judge(run, lines, policy) }
       references.push(Reference { id, calibration: run.calibration, verdict })
@@ -34,6 +86,14 @@ pub fn judge_references(gathered: Catalog, policy: Policy) -> List<Reference> {
 }
 
 fn judge(run: Run, lines: [Energy], policy: Policy) -> Verdict {
+  claim if drift.corrected_scale(
+    run.counts, lines, run.calibration, policy.tolerances,
+  ) returns scale {
+    result == :accepted(scale)
+  } else {
+    result is :rejected(_)
+  }
+
   scale = drift.corrected_scale(run.counts, lines, run.calibration, policy.tolerances) catch e {
     return :rejected(e)
   }
