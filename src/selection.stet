@@ -101,6 +101,16 @@ fn judge(run: Run, lines: [Energy], policy: Policy) -> Verdict {
   :accepted(scale)
 }
 
+spec fn Reference.could_serve(self, run: Run) -> Bool {
+  @id.detector == run.id.detector and @calibration == run.calibration
+}
+
+// Whether `first` starts nearer to the run than `second` does, or just as near and earlier.
+spec fn is_nearer(first: RunId, second: RunId, run: Run) -> Bool {
+  (to_first, to_second) = (first.started - run.id.started, second.started - run.id.started)
+  to_first.abs() < to_second.abs() or (to_first.abs() == to_second.abs() and to_first < to_second)
+}
+
 pub fn decide(run: Run, references: [Reference], policy: Policy) -> Decision {
   // A measurement is summed only on the scale of an accepted reference that belongs to it.
   claim if result is :summed(id, scale) {
@@ -114,6 +124,30 @@ pub fn decide(run: Run, references: [Reference], policy: Policy) -> Decision {
   }
 
   claim if result is :summed(_, _) { 0 < run.live_ms <= run.real_ms }
+
+  // No nearer reference is passed over, even a rejected one.
+  claim if result is :summed(id, _) | :set_aside(:distant_reference(id) | :rejected_reference(id)) {
+    every other in references {
+      not (other.could_serve(run) and is_nearer(other.id, id, run))
+    }
+  }
+
+  // A measurement is set aside only for a reason that's true.
+  claim if result is :set_aside(reason) {
+    match reason {
+      :disputed => false
+      :bad_live_time => not (0 < run.live_ms <= run.real_ms)
+      :no_reference => every reference in references { not reference.could_serve(run) }
+      :distant_reference(id) => any reference in references {
+        reference.id == id
+          and reference.could_serve(run)
+          and (id.started - run.id.started).abs() > policy.max_age
+      }
+      :rejected_reference(id) => any reference in references {
+        reference.id == id and reference.could_serve(run) and reference.verdict is not :accepted(_)
+      }
+    }
+  }
 
   if run.live_ms == 0 or run.live_ms > run.real_ms { return :set_aside(:bad_live_time) }
 
@@ -129,6 +163,8 @@ pub fn decide(run: Run, references: [Reference], policy: Policy) -> Decision {
 // Rejected references count too. One may mean that the scale has jumped, and then a good one from
 // further away would give a wrong correction.
 fn nearest_reference(run: Run, references: [Reference]) -> read Reference? {
+  claim if result is some(found) { references.has(found) and found.could_serve(run) }
+
   var nearest: read Reference? = none
   for reference in references {
     if reference.id.detector != run.id.detector or reference.calibration != run.calibration {
