@@ -1,7 +1,7 @@
 // Goes from a catalog of runs to a sum for each sample, and a record of what became of each run.
 import ./catalog { Catalog, Entry }
 import ./energy { Grid }
-import ./runs { Name, RunId }
+import ./runs { Name, Run, RunId }
 import ./selection { Decision, Policy, Reference, decide }
 import ./sums { Sum }
 
@@ -19,6 +19,34 @@ spec fn accepted_sample(entry: Entry, references: List<Reference>, policy: Polic
 
 spec fn is_summed(by_sample: Map<Name, Sum>, sample: Name, id: RunId) -> Bool {
   by_sample.get(sample) is some(sum) and sum.members.has(id)
+}
+
+// Whether this is what became of one of the catalog's measurements.
+spec fn Outcome.is_from(
+  self,
+  gathered: Catalog,
+  references: List<Reference>,
+  policy: Policy,
+) -> Bool {
+  entry = gathered.entries.get(@id) else return false
+  @copies == entry.copies and any run in entry.versions {
+    run.subject == :sample(@sample)
+      and @decision
+        == if entry.versions.size == 1 {
+          decide(run, references, policy)
+        } else {
+          :set_aside(:disputed)
+        }
+  }
+}
+
+// Whether each of these runs that's a measurement has an outcome under its sample's name.
+spec fn are_reported(held: [Run], outcomes: [Outcome]) -> Bool {
+  every run in held {
+    if run.subject is :sample(sample) {
+      any outcome in outcomes { outcome.id == run.id and outcome.sample == sample }
+    }
+  }
 }
 
 pub fn combine(gathered: Catalog, policy: Policy, grid: Grid) -> Combined {
@@ -63,6 +91,30 @@ pub fn combine(gathered: Catalog, policy: Policy, grid: Grid) -> Combined {
     }
   }
 
+  // Every measurement has an outcome, which is the decision that was made about it.
+  claim if succeeds {
+    every _, entry in gathered.entries { are_reported(entry.versions, result.outcomes) }
+  }
+
+  claim if succeeds {
+    every outcome in result.outcomes { outcome.is_from(gathered, result.references, policy) }
+  }
+
+  // The measurements that are called summed are just the ones in the sums.
+  claim if succeeds {
+    every outcome in result.outcomes {
+      (outcome.decision is :summed(_, _)) == is_summed(result.sums, outcome.sample, outcome.id)
+    }
+  }
+
+  claim if succeeds {
+    every sample, sum in result.sums {
+      every id, _ in sum.members {
+        any outcome in result.outcomes { outcome.id == id and outcome.sample == sample }
+      }
+    }
+  }
+
   references = selection.judge_references(gathered, policy)
   var outcomes = List<Outcome>(), by_sample = Map<Name, Sum>()
   for id, entry in gathered.entries {
@@ -75,6 +127,15 @@ pub fn combine(gathered: Catalog, policy: Policy, grid: Grid) -> Combined {
       if accepted_sample(earlier, references, policy) is some(name) {
         _rest.has(done) or is_summed(by_sample, name, done)
       }
+    }
+
+    invariant every outcome in outcomes { outcome.is_from(gathered, references, policy) }
+    invariant every outcome in outcomes {
+      if outcome.decision is :summed(_, _) { is_summed(by_sample, outcome.sample, outcome.id) }
+    }
+
+    invariant every done, earlier in gathered.entries {
+      _rest.has(done) or are_reported(earlier.versions, outcomes)
     }
 
     [run] = entry.versions else {
@@ -97,6 +158,15 @@ pub fn combine(gathered: Catalog, policy: Policy, grid: Grid) -> Combined {
 }
 
 fn disputed_outcomes(entry: Entry) -> List<Outcome> {
+  claim are_reported(entry.versions, result)
+  claim every outcome in result {
+    outcome.copies == entry.copies
+      and outcome.decision == :set_aside(:disputed)
+      and any run in entry.versions {
+        run.id == outcome.id and run.subject == :sample(outcome.sample)
+      }
+  }
+
   entry.versions.filter_map(run => {
     :sample(sample) = run.subject else return none
     Outcome { sample, id: run.id, copies: entry.copies, decision: :set_aside(:disputed) }
