@@ -13,9 +13,14 @@ pub type Catalog { pub readonly entries: Map<RunId, Entry> }
     every run in entry.versions { run.id == id }
   }
 
+  // Identical copies are one version, so they never make a dispute.
+  claim every _, entry in @entries {
+    every n, run in entry.versions { not entry.versions[..n].has(run) }
+  }
+
 pub fn Catalog.new() -> Catalog { Catalog { entries: Map() } }
 
-spec fn Catalog.holds(self, run: Run) -> Bool {
+pub spec fn Catalog.holds(self, run: Run) -> Bool {
   @entries.get(run.id) is some(entry) and entry.versions.has(run)
 }
 
@@ -31,4 +36,9 @@ pub fn Catalog.add(edit self, take run: Run) {
 }
 
 // Returns false if there's no such run.
-pub fn Catalog.remove(edit self, id: RunId) -> Bool { @entries.swap_remove(id) is not none }
+pub fn Catalog.remove(edit self, id: RunId) -> Bool {
+  claim result == (old @entries).has(id)
+  claim every run: Run { @holds(run) == (run.id != id and (old self).holds(run)) }
+
+  @entries.swap_remove(id) is not none
+}

@@ -9,7 +9,7 @@ import ./energy { ChannelCount, Energy, Grid, Scale, Width, kev_text }
 import ./ore_file
 import ./output
 import ./rates { Window }
-import ./runs { RunId }
+import ./runs { Run, RunId }
 import ./selection { Policy }
 import ./sums { TooManyCounts }
 
@@ -126,6 +126,23 @@ fn save_spectra(out: Path, combined: Combined) {
 }
 
 fn read_catalog(files: [cli.File]) -> Catalog {
+  claim if succeeds { io.read never failed and ore_file.decode never failed }
+
+  // Every file is read and decoded, and the catalog holds just the runs that were found.
+  claim if succeeds {
+    every file in files {
+      any io.read(path, _) returned contents {
+        path == file.path() and ore_file.decode(contents) returned _
+      }
+    }
+  }
+
+  claim if succeeds {
+    every held: Run {
+      result.holds(held) == any ore_file.decode(_) returned found { found.has(held) }
+    }
+  }
+
   var gathered = Catalog()
   for file in files {
     contents = io.read(file.path()) catch e { fail bad_input("{e.unquoted()}") }
@@ -150,10 +167,36 @@ fn run(options: Options) -> Status {
       and grid.channels == options.channels
   }
 
+  // What's combined is all that was read, less the runs that the chemist excluded.
+  claim before combine.combine(kept, _, _) {
+    any read_catalog(_) returned all {
+      every held: Run {
+        kept.holds(held) == (all.holds(held) and not options.excluded.has(held.id))
+      }
+    }
+  }
+
+  // The exit code says that all was summed only if it was.
+  claim if succeeds {
+    any combine.combine(_, _, _) returned found {
+      result
+        == if found.outcomes.all(outcome => outcome.decision is :summed(_, _)) {
+          Status.all_summed
+        } else {
+          :set_aside
+        }
+    }
+  }
+
   check_windows(options.windows, options.grid())
   var gathered = read_catalog(options.files)
   excluded = Set.of(options.excluded).keys()
-  for id in excluded {
+  spec all_read = gathered
+  for n, id in excluded {
+    invariant every held: Run {
+      gathered.holds(held) == (all_read.holds(held) and not excluded[..n].has(held.id))
+    }
+
     if not gathered.remove(id) {
       fail bad_input("{id} can't be excluded, since no file holds it")
     }
