@@ -1,0 +1,140 @@
+#!/usr/bin/env python3
+"""Compares the built program's CSV and report with a plain model in exact fractions.
+
+The proofs stop at the values in memory, so this checks the numbers that are written. Each day's
+runs are dealt into several files, with copies and conflicts, and the files are named in two orders.
+"""
+import collections
+import csv
+import math
+import os
+import random
+import subprocess
+import sys
+from fractions import Fraction
+
+sys.path.insert(0, os.path.join(os.path.dirname(__file__), "..", "examples"))
+import simulate
+
+# A reference has no sample. `scale` is its true offset and gain, or none if it has no peaks.
+Run = collections.namedtuple("Run", "detector minute sample live_ms counts scale")
+CHANNELS = 40
+SPIKES = [10, 30]
+
+
+def nearest(value):
+    return math.floor(value + Fraction(1, 2))
+
+
+def counts_below(counts, offset, gain, energy):
+    reach = (energy - offset) / gain
+    return nearest(sum(count * min(max(reach - n, 0), 1) for n, count in enumerate(counts)))
+
+
+def random_run(rng):
+    place = rng.choice(["X1", "X2"]), 120 * rng.randrange(24)
+    if rng.random() < 0.6:
+        counts = [rng.randrange(rng.choice([2, 1000, 2**32])) for _ in range(rng.randint(1, 12))]
+        live_ms = rng.choice([0, 1, 60_000, 60_001] + rng.sample(range(1, 60_000), 8))
+        return Run(*place, rng.choice("ABC"), live_ms, tuple(counts), None)
+
+    if rng.random() < 0.2:
+        return Run(*place, None, 1, (0,) * CHANNELS, None)
+
+    scale = Fraction(rng.randint(-90, 90), 1000), Fraction(rng.randint(960, 1040), 10_000)
+    return Run(*place, None, 1, tuple(1000 * (n in SPIKES) for n in range(CHANNELS)), scale)
+
+
+def record(run):
+    head = simulate.calibration(run.detector, 0, 0.1, 0.1)
+    if run.sample:
+        return head + simulate.measurement(run.sample, run.minute, run.live_ms, run.counts)
+
+    offset, gain = run.scale or (0, 1)
+    lines = [offset + gain * (n + Fraction(1, 2)) for n in SPIKES]
+    return head + simulate.reference(lines, run.minute, run.live_ms, run.counts)
+
+
+def scale_for(run, runs):
+    """Returns the scale on which a measurement is summed, or none if it's set aside."""
+    def is_alone(one):
+        return all(other == one for other in runs if other[:2] == one[:2])
+
+    references = [other for other in runs if not other.sample and other.detector == run.detector]
+    if not (references and is_alone(run) and 0 < run.live_ms <= 60_000):
+        return None
+
+    best = min(references, key=lambda other: (abs(other.minute - run.minute), other.minute))
+    return best.scale if is_alone(best) and abs(best.minute - run.minute) <= 480 else None
+
+
+def model(runs, edges, windows):
+    """Returns the exit code, the CSV's rows, and the rows of the report's sums and rates."""
+    scales = {run: scale_for(run, runs) for run in runs if run.sample}
+    saved, sums, rates = [], [], []
+    for sample in sorted({run.sample for run in scales if scales[run]}):
+        summed = [run for run in scales if scales[run] and run.sample == sample]
+        live = Fraction(sum(run.live_ms for run in summed), 1000)
+        total = sum(sum(run.counts) for run in summed)
+        below = [sum(counts_below(run.counts, *scales[run], at) for run in summed) for at in edges]
+        channels = [high - low for low, high in zip(below, below[1:])]
+        saved.append([sample, live, "below", "", edges[0], below[0]])
+        saved += [[sample, live, n, *edges[n:n + 2], count] for n, count in enumerate(channels)]
+        saved.append([sample, live, "above", edges[-1], "", total - below[-1]])
+        sums.append([sample, len(summed), live, below[0], sum(channels), total - below[-1], total])
+        for name, window in windows.items():
+            low, high = [counts_below(channels, edges[0], edges[1] - edges[0], at) for at in window]
+            rate = Fraction(nearest((high - low) / live * 10_000), 10_000)
+            rates.append([sample, name, f"{kev(window[0])}-{kev(window[1])}", high - low, rate])
+
+    return 0 if all(scales.values()) else 1, saved, sums, rates
+
+
+def kev(energy):
+    return f"{float(energy):.9f}".rstrip("0").rstrip(".")
+
+
+def parsed(rows):
+    return [[Fraction(c) if c.replace(".", "", 1).isdigit() else c for c in row] for row in rows]
+
+
+def run_program(files, options):
+    command = [os.environ["PROGRAM"], *files, "-o", "sums.csv", *options.split()]
+    ran = subprocess.run(command, capture_output=True, text=True)
+    assert ran.stderr == "", ran
+    return ran.returncode, ran.stdout, open("sums.csv").read()
+
+
+def check_day(seed):
+    rng = random.Random(seed)
+    runs = [random_run(rng) for _ in range(rng.randint(1, 30))]
+    runs.append(Run("X1", 60, "A", 60_000, (1, 2, 3), None))
+    dealt = runs + rng.choices(runs, k=3)
+    rng.shuffle(dealt)
+    files = [f"{n}.ore" for n in range(3)]
+    for n, file in enumerate(files):
+        simulate.save(file, map(record, dealt[n::3]))
+
+    start, step = Fraction(rng.randint(0, 30), 100), Fraction(rng.randint(1, 300), 1000)
+    edges = [start + step * n for n in range(rng.randint(2, 12))]
+    tenths = [start + step * n / 10 for n in range(10 * len(edges) - 9)]
+    windows = {name: sorted(rng.sample(tenths, 2)) for name in ["Zn", "Fe"]}
+    options = f"--start {kev(start)} --step {kev(step)} --channels {len(edges) - 1}"
+    for name, (low, high) in windows.items():
+        options += f" -w {name}={kev(low)}:{kev(high)}"
+
+    code, report, saved = run_program(files, options)
+    assert run_program(files[::-1], options) == (code, report, saved), seed
+    tables = [[row.split() for row in table.splitlines()[1:]] for table in report.split("\n\n")]
+    _, outcomes, sums, rates = map(parsed, tables)
+    rows = parsed(csv.reader(saved.splitlines()[1:]))
+    assert (code, rows, sums, [row[:-1] for row in rates]) == model(runs, edges, windows), seed
+
+    assert len(outcomes) == len({run[:3] for run in runs if run.sample}), seed
+    called_summed = collections.Counter(row[0] for row in outcomes if row[2] == "summed")
+    assert called_summed == {row[0]: row[1] for row in sums}, seed
+    return len(sums)
+
+
+sums_checked = sum(check_day(seed) for seed in range(150))
+assert sums_checked > 150, sums_checked
