@@ -75,3 +75,13 @@ test "narrow peaks that lie close together are told apart at a fine resolution" 
   calibration = Calibration { scale, resolution: each(Kev(0.1), 0.001) }
   expect corrected_scale(counts, [5.05, 5.45], calibration, usual) == scale
 }
+
+// The peaks are off by 10 eV in turns that cancel, so only a fit of all of them finds the true
+// scale.
+test "every line has the same weight in the fit" {
+  counts = counts_of_lines([2.01, 3.99, 5.99, 8.01, 9.99, 12.01, 14.01, 15.99])
+  scale = judged(counts, [2, 4, 6, 8, 10, 12, 14, 16])
+  for channel in [0, 1024] {
+    expect (scale.edge(channel) - fixtures.nominal.edge(channel)).abs() <= 0.0002
+  }
+}

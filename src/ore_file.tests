@@ -83,3 +83,22 @@ test "a record with any byte changed is refused or read exactly" {
     }
   }
 }
+
+test "a run with every field at its limit is read exactly" {
+  longest = Name.of("é".repeat(127) + "x") else panic("it's printable")
+  run = Run {
+    id: RunId { detector: longest, started: Moment.from_ms(253_402_300_799_999) },
+    subject: each(Subject.sample(longest), :reference(List.filled(255, Energy(1000)))),
+    calibration: Calibration { scale: Scale { offset: -1000, gain: 1000 }, resolution: 1000 },
+    real_ms: u32.max_value(),
+    live_ms: u32.max_value(),
+    counts: List.filled_by(65_536, channel => u32(channel)),
+  }
+
+  expect decode(file_of([run])) == [run]
+}
+
+test "a start just outside the years 1970 to 9999 is refused" {
+  id = RunId { detector: "X1", started: Moment.from_ms(each(-1, 253_402_300_800_000)) }
+  expect decode(file_of([Run { ..measurement(), id }])) fails :bad_start
+}

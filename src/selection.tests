@@ -58,3 +58,7 @@ test "live time has to be above zero and at most the real time" {
   expect decided([reference_at(590)], Run { ..measurement(), live_ms: each(1, 50_000) })
     .uses_reference_at(590)
 }
+
+test "a reference's live time isn't used" {
+  expect decided([Run { ..reference_at(590), live_ms: each(0, 50_001) }]).uses_reference_at(590)
+}
