@@ -137,6 +137,9 @@ test "bad options are refused" with scenarios {
   with_files(() => {
     expect run_command("a.ore ref.ore -w U=40:41")
       == refusal("the window U=40:41 isn't inside the common channels, which cover 0 to 40.96 keV")
+    expect run_command("a.ore ref.ore --start 1 -w Fe=6:7 -w C=0.2:1.2") == refusal(
+      "the window C=0.2:1.2 isn't inside the common channels, which cover 1 to 41.96 keV"
+    )
     for bad in ["-w Fe", "--step 0", "--channels 0", "--channels 65537", "--max-age=-1s"] {
       expect run_command("a.ore ref.ore {bad}").exit_code == 2
     }

@@ -106,3 +106,14 @@ test "the report says when copies differ, or there's no reference" {
 
     """
 }
+
+test "the report gives a reference's fitted scale" {
+  counts = counts_of_lines([4.95, 15.15], Scale { offset: -0.15, gain: 0.0204 })
+  expect reference_table(with_reference([run_of(:reference([4.95, 15.15]), 1, counts)]))
+    .ends_with("X1@1970-01-01T00:01:00Z  accepted: offset -150.0 eV, gain 20.4000 eV\n")
+}
+
+test "the report lists every excluded run" {
+  expect report(with_reference([]), [], [id_at(2), id_at(1)])
+    .starts_with("Excluded\nX1@1970-01-01T00:02:00Z\nX1@1970-01-01T00:01:00Z\n\n")
+}

@@ -85,7 +85,8 @@ def model(runs, edges, windows):
         for name, window in windows.items():
             low, high = [counts_below(channels, edges[0], edges[1] - edges[0], at) for at in window]
             rate = Fraction(nearest((high - low) / live * 10_000), 10_000)
-            rates.append([sample, name, f"{kev(window[0])}-{kev(window[1])}", high - low, rate])
+            noise = Fraction(f"{math.sqrt(high - low) * 1000 / int(live * 1000):.4f}")
+            rates.append([sample, name, "-".join(map(kev, window)), high - low, rate, noise])
 
     return 0 if all(scales.values()) else 1, saved, sums, rates
 
@@ -128,7 +129,7 @@ def check_day(seed):
     tables = [[row.split() for row in table.splitlines()[1:]] for table in report.split("\n\n")]
     _, outcomes, sums, rates = map(parsed, tables)
     rows = parsed(csv.reader(saved.splitlines()[1:]))
-    assert (code, rows, sums, [row[:-1] for row in rates]) == model(runs, edges, windows), seed
+    assert (code, rows, sums, rates) == model(runs, edges, windows), seed
 
     assert len(outcomes) == len({run[:3] for run in runs if run.sample}), seed
     called_summed = collections.Counter(row[0] for row in outcomes if row[2] == "summed")

@@ -1,0 +1,42 @@
+#!/usr/bin/env python3
+"""Sends the built program's results to links, a pipe and a full disk."""
+import os
+import pathlib
+import subprocess
+import sys
+
+sys.path.insert(0, os.path.join(os.path.dirname(__file__), "..", "examples"))
+import simulate
+
+
+def run(*arguments, stdout=subprocess.PIPE):
+    command = [os.environ["PROGRAM"], "monday.ore", *arguments]
+    return subprocess.run(command, stdout=stdout, stderr=subprocess.PIPE, text=True, timeout=30)
+
+
+simulate.write_monday()
+
+# A large raw file whose first byte is damaged is kept, by whatever name it's reached.
+damaged = b"X" + pathlib.Path("monday.ore").read_bytes()[1:] * 20
+pathlib.Path("dam.ore").write_bytes(damaged)
+os.symlink("dam.ore", "symbolic.csv")
+os.link("dam.ore", "hard.csv")
+for out in ["dam.ore", "symbolic.csv", "hard.csv"]:
+    ran = run("-o", out)
+    assert (ran.returncode, ran.stdout) == (2, "") and "won't be overwritten" in ran.stderr, ran
+    assert pathlib.Path(out).read_bytes() == damaged
+
+# A pipe isn't read for signs of a raw file, and gets what a file would.
+report = run("-o", "sums.csv").stdout
+read_end, write_end = os.pipe()
+piping = subprocess.Popen(
+    [os.environ["PROGRAM"], "monday.ore", "-o", f"/dev/fd/{write_end}"],
+    stdout=subprocess.PIPE, text=True, pass_fds=[write_end],
+)
+os.close(write_end)
+assert open(read_end).read() == pathlib.Path("sums.csv").read_text()
+assert (piping.communicate(timeout=30)[0], piping.returncode) == (report, 1)
+
+if os.path.exists("/dev/full"):
+    ran = run(stdout=open("/dev/full", "w"))
+    assert ran.returncode == 3 and "the report is incomplete" in ran.stderr, ran
