@@ -65,15 +65,12 @@ pub fn judge_references(gathered: Catalog, policy: Policy) -> List<Reference> {
 
   var references = List<Reference>()
   for id, entry in gathered.entries {
-    invariant every reference in references { reference.is_from(gathered, policy) }
     invariant every done, earlier in gathered.entries {
       _rest.has(done) or are_listed(earlier.versions, references)
     }
 
-    spec before = references
     for n, run in entry.versions {
       invariant every reference in references { reference.is_from(gathered, policy) }
-      invariant before.is_prefix_of(references)
       invariant are_listed(entry.versions[..n], references)
 
       :reference(lines) = run.subject else continue
