@@ -50,20 +50,56 @@ A reference is accepted if:
 
 ## How it's checked
 
-Proved, for the sums as they're held in memory:
+The proofs are about the values in memory, between reading the files and writing the text.
+
+### Proved
+
+**Counts and rates**
 - A sum's channels, with its counts below and above, add up to exactly the counts that were read
   for the measurements in it.
 - When a measurement is moved onto the common channels, the counts below each edge are within half
   a count of the exact figure, taking counts to be spread evenly across each original channel.
+- Each channel of a sum is its measurements' moved channels added together, each on the scale of
+  its own reference. So are its counts below and above.
+- A window's counts are the sum's counts below its top less those below its bottom, each to the
+  nearest count. For a window of whole channels, that's just those channels added up.
+- A rate is those counts divided by the total live time of the summed measurements, to the nearest
+  0.0001. Writing out its digits, and its `+/-`, are only tested.
+
+**Which runs are used**
+- Every named file is read, and what's combined is just the runs that were decoded, less those
+  excluded. The channels and limits are the ones in the options.
+- The references that are judged are just the ones among those runs. One is accepted only if its
+  copies agree, and the peaks that were found and the scale that was fitted pass the three checks
+  above. Finding the peaks, fitting the scale, and that a good reference passes are only tested.
+- A measurement is summed if and only if its copies agree, its live time is possible, and the
+  nearest reference with its detector and calibration is accepted and within the time limit.
 - A sum holds all its sample's accepted measurements, each once, and no others.
-- A measurement is accepted only if its copies agree, its live time is possible, and a reference
-  that was judged acceptable has its detector and calibration and is within the time limit.
-- A rate is its counts divided by the total live time of the summed measurements, to the nearest
-  0.0001.
+- Every measurement has an outcome, and one that's set aside has a reason that's true. Those whose
+  outcome is "summed" are just the ones in the sums.
+- The words for an outcome begin with "summed" or "set aside", and those for a verdict with
+  "accepted" or "rejected", to match. The rest of the report's text is only tested.
+- Once the results are written, the exit code is 0 if every outcome is "summed", and otherwise 1.
 
-It's also proved that the sums are saved only after a check that the output isn't an .ore file.
+**Files**
+- A file gives runs only if its signature, version and checksum are right. Nothing is saved or
+  reported after a file has been refused. Reading the records themselves is only tested.
+- The only write to a file is the saving of the sums, and it comes after a check of that path. The
+  check lets no existing file be replaced whose name ends in `.ore`, that begins with `ORES`, or
+  that has a zero byte in its first 4,096. It can't see a file that another program puts there
+  after the check, or know a raw file that has lost all three signs.
 
-Only tested: that check itself, reading files and refusing damaged ones, finding peaks, fitting and
-judging references, choosing the nearest and applying its scale, adding channel to channel, counting
-within a window, the text of the CSV and the report, that a good measurement is accepted, that the
-order of files doesn't matter, and that a crash leaves the old CSV or the new one.
+### Checked at run time
+
+Indexes, ranges and arithmetic that the compiler couldn't show to be safe are checked as the
+program runs. It isn't proved that the program never stops at one of those checks.
+
+### Only tested
+
+Besides what's named above:
+- reading the command line, and the options' defaults;
+- that the CSV and the report show the right numbers, which test/plain_model.py compares with a
+  model in exact fractions;
+- that good files give a result at all, and that exit codes 2 and 3 are given when they should be;
+- that the order of files doesn't matter;
+- that a crash leaves the old CSV or the new one.
