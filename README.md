@@ -50,7 +50,8 @@ A reference is accepted if:
 
 ## How it's checked
 
-The proofs are about the values in memory, between reading the files and writing the text.
+The proofs are about the values in memory, between reading the files and writing the text. Those
+about results cover the runs of the program that give one.
 
 ### Proved
 

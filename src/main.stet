@@ -169,8 +169,8 @@ fn run(options: Options) -> Status {
 
   // What's combined is all that was read, less the runs that the chemist excluded.
   claim before combine.combine(kept, _, _) {
-    any read_catalog(_) returned all {
-      every held: Run {
+    any read_catalog(files) returned all {
+      identical(files, options.files[..]) and every held: Run {
         kept.holds(held) == (all.holds(held) and not options.excluded.has(held.id))
       }
     }
@@ -179,12 +179,8 @@ fn run(options: Options) -> Status {
   // The exit code says that all was summed only if it was.
   claim if succeeds {
     any combine.combine(_, _, _) returned found {
-      result
-        == if found.outcomes.all(outcome => outcome.decision is :summed(_, _)) {
-          Status.all_summed
-        } else {
-          :set_aside
-        }
+      is_complete = found.outcomes.all(outcome => outcome.decision is :summed(_, _))
+      result.code == if is_complete { 0 } else { 1 }
     }
   }
 
@@ -223,6 +219,8 @@ fn run(options: Options) -> Status {
 }
 
 fn main() -> u8 {
+  claim every run(_) returned finished { result == finished.code }
+
   options = cli.read<Options>("orespec") catch e { return cli.report(e) }
   status = run(options) catch failure {
     return io.report(failure.status.code, "orespec: {system.unquoted_line(failure.message)}")
