@@ -48,6 +48,19 @@ test "a measurement that's set aside gives no counts or live time, and exit code
   })
 }
 
+test "a rate is marked if a measurement's channels stop short of its window" with scenarios {
+  with_files(() => {
+    write_file("short.ore", file_of([run_of(:sample("A"), 30, [10, 20])]))
+    windows = "-w Fe=0.12:0.14 -w Ag=0.14:0.18 -w Sn=25:26"
+    expect run_command("b.ore short.ore ref.ore {windows}").stdout.ends_with("""
+      A       Fe      0.12-0.14      40      0.5000  0.0791
+      A       Ag      0.14-0.18      70      0.8750  0.1046  may be too low: not covered by 1 of 2 measurements
+      A       Sn      25-26           0      0.0000  0.0000  may be too low: not covered by 2 of 2 measurements
+
+      """)
+  })
+}
+
 // Whether a.ore's measurement, which starts at minute 10, is summed with this as its reference.
 fn is_summed_using(reference: Run, options: Str = "") -> Bool {
   write_file("only.ore", file_of([reference]))
