@@ -1,6 +1,7 @@
-import ./energy { Grid, Scale }
+import ./energy { Grid, Kev, Scale }
 import ./fixtures { blank_reference_at, catalog_of, counts_of_lines, id_at, reference_at, run_of }
 import ./runs { Run }
+import ./sums { Sum }
 
 // This covers the second and third channels of a measurement whose offset has drifted to 0.1 keV.
 const grid = Grid { scale: Scale { offset: 0.12, gain: 0.02 }, channels: 2 }
@@ -116,4 +117,29 @@ test "the report gives a reference's fitted scale" {
 test "the report lists every excluded run" {
   expect report(with_reference([]), [], [id_at(2), id_at(1)])
     .starts_with("Excluded\nX1@1970-01-01T00:02:00Z\nX1@1970-01-01T00:01:00Z\n\n")
+}
+
+// A measurement's channels are 1 keV wide, and these say where they begin and how many there are.
+type FirstKev = Int where -6 <= it <= 3
+type Channels = Int where 1 <= it <= 40
+type Extents = List<(FirstKev, Channels)> where 1 <= it.size <= 3
+type HalfKev = Int where 0 <= it <= 24
+
+fn half_kevs(halves: Int) -> Kev { Kev.units(halves * 500_000_000) }
+
+// The sample truly gives 2 counts a second in each half keV, whatever the detector takes in.
+test "a rate is the true one, or else it's marked" (extents: Extents, a: HalfKev, b: HalfKev) {
+  if a == b { return }
+
+  step = each(1, 2, 8)
+  var sum = Sum(Grid { scale: Scale { offset: 0, gain: half_kevs(step) }, channels: 24 / step })
+  for minute, (first, channels) in extents {
+    run = run_of(:sample("A"), minute, List.filled(channels, u32(160)))
+    sum.add(run, Scale { offset: half_kevs(2 * first), gain: 1 })
+  }
+
+  combined = Combined { references: [], outcomes: [], sums: Map.of_pairs([("A", sum)]) }
+  window = Window { name: "W", low: half_kevs(min(a, b)), high: half_kevs(max(a, b)) }
+  row = rate_table(combined, [window]).lines()[1]
+  expect row.contains(" {2 * (a - b).abs()}.0000 ") != row.contains("may be too low")
 }
