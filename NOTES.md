@@ -12,7 +12,8 @@
 1. No count is lost or invented. A sum holds, in whole numbers, exactly the counts of the
    measurements in it, including those below and above its channels.
 2. Counts end up at their corrected energy, as nearly as whole numbers allow.
-3. A rate is counts divided by the live time of just the measurements that were summed.
+3. A rate is counts divided by the live time of just the measurements that were summed. If one
+   of them didn't cover the window, I'm told.
 4. A measurement without an acceptable reference is never summed, and I'm told why.
 5. No measurement enters a sum twice, however many files hold it.
 6. The order in which I name the files doesn't change a result.
@@ -30,6 +31,8 @@
 - A count that's split evenly between two channels goes to the lower one.
 - A window that covers part of a common channel gets that part of its counts, rounded. A window that
   reaches outside the common channels is refused.
+- A rate is marked "may be too low" unless each of its measurements covers the whole of every common
+  channel that the window takes counts from. The mark doesn't change the exit code.
 - One unreadable or damaged file stops the whole run. So does having no measurements at all, or an
   `--exclude` that matches no run.
 - `--out` replaces any file but one that may be raw: its name ends in `.ore` (in either case), it

@@ -24,9 +24,12 @@ The report says what became of each reference and measurement, and ends:
     core-18  Fe      6.2-6.6     37578    404.0645  2.0844
     core-18  Cu      7.85-8.25     420      4.5161  0.2204
 
-`+/-` is one standard deviation of counting noise. For each sample, sums.csv has a row for every
-channel, and rows called `below` and `above` for the counts outside them. `--start`, `--step` and
-`--channels` choose the channels, which are otherwise 2,048 of 0.02 keV from 0.
+`+/-` is one standard deviation of counting noise. A rate is marked "may be too low" if its window
+reaches past the energies that one of the sample's measurements covered.
+
+For each sample, sums.csv has a row for every channel, and rows called `below` and `above` for the
+counts outside them. `--start`, `--step` and `--channels` choose the channels, which are otherwise
+2,048 of 0.02 keV from 0.
 
 | Exit code | Meaning |
 |-|-|
@@ -66,6 +69,8 @@ about results cover the runs of the program that give one.
   nearest count. For a window of whole channels, that's just those channels added up.
 - A rate is those counts divided by the total live time of the summed measurements, to the nearest
   0.0001. Writing out its digits, and its `+/-`, are only tested.
+- If a measurement in a sum doesn't cover a window, the check behind "may be too low" finds that
+  out. Printing the mark, and leaving it off other rates, are only tested.
 
 **Which runs are used**
 - Every named file is read, and what's combined is just the runs that were decoded, less those

@@ -21,6 +21,11 @@ pub fn Scale.edge(self, channel: Int) -> Kev {
   Kev.units(@offset.units + @gain.units * channel)
 }
 
+// The energies from `low` up to `high`.
+pub data Span { low: Kev, high: Kev }
+
+pub fn Span.covers(self, other: Span) -> Bool { @low <= other.low and other.high <= @high }
+
 // The common channels onto which every measurement is moved.
 pub data Grid { scale: Scale, channels: ChannelCount }
 

@@ -50,11 +50,12 @@ test "a measurement that's set aside gives no counts or live time, and exit code
 
 test "a rate is marked if a measurement's channels stop short of its window" with scenarios {
   with_files(() => {
-    write_file("short.ore", file_of([run_of(:sample("A"), 30, [10, 20])]))
-    windows = "-w Fe=0.12:0.14 -w Ag=0.14:0.18 -w Sn=25:26"
-    expect run_command("b.ore short.ore ref.ore {windows}").stdout.ends_with("""
+    write_file("short.ore", file_of([run_of(:sample("A"), 30, [10, 20, 30])]))
+    write_file("long.ore", file_of([run_of(:sample("A"), 40, [10, 20, 30, 40, 50])]))
+    windows = "-w Fe=0.12:0.14 -w Ag=0.16:0.18 -w Sn=25:26"
+    expect run_command("long.ore short.ore ref.ore {windows}").stdout.ends_with("""
       A       Fe      0.12-0.14      40      0.5000  0.0791
-      A       Ag      0.14-0.18      70      0.8750  0.1046  may be too low: not covered by 1 of 2 measurements
+      A       Ag      0.16-0.18      40      0.5000  0.0791  may be too low: not covered by 1 of 2 measurements
       A       Sn      25-26           0      0.0000  0.0000  may be too low: not covered by 2 of 2 measurements
 
       """)

@@ -3,9 +3,10 @@ import csv
 import unicode { Align }
 import ./combine { Combined, Outcome }
 import ./energy { Kev, kev_text }
-import ./rates { Window, rate_in }
+import ./rates { Window, count_falling_short, rate_in }
 import ./runs { RunId }
 import ./selection { Reason, Reference }
+import ./sums { Sum }
 
 pub fn write_spectra<E>(combined: Combined, add: fn([u8]) fails E) {
   var writer = csv.Writer.for_people(',', line_ending: :lf)
@@ -102,7 +103,8 @@ fn sum_table(combined: Combined) -> Text {
 
 fn rate_table(combined: Combined, windows: [Window]) -> Text {
   rows = combined.samples().flat_map(sample => windows.map(window => {
-    rate = rate_in(window, combined.sums[sample])
+    sum = combined.sums[sample]
+    rate = rate_in(window, sum)
     cells([
       sample,
       window.name,
@@ -110,10 +112,18 @@ fn rate_table(combined: Combined, windows: [Window]) -> Text {
       "{rate.counts}",
       rate.per_second_text(),
       rate.uncertainty_text(),
-    ])
+    ]) + warning_cells(window, sum)
   }))
 
   laid_out(["Sample", "Window", "keV", "Counts", "Per live s", "+/-"], rows, numbers: 3)
+}
+
+fn warning_cells(window: Window, sum: Sum) -> List<Text> {
+  short = count_falling_short(window, sum)
+  if short == 0 { return [] }
+
+  summed = sum.members.size.with_noun("measurement", "measurements")
+  ["may be too low: not covered by {short} of {summed}"]
 }
 
 fn cells(take row: List<Text>) -> List<Text> { row }

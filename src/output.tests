@@ -1,7 +1,6 @@
 import ./energy { Grid, Kev, Scale }
 import ./fixtures { blank_reference_at, catalog_of, counts_of_lines, id_at, reference_at, run_of }
 import ./runs { Run }
-import ./sums { Sum }
 
 // This covers the second and third channels of a measurement whose offset has drifted to 0.1 keV.
 const grid = Grid { scale: Scale { offset: 0.12, gain: 0.02 }, channels: 2 }

@@ -1,5 +1,5 @@
 // Count rates in the energy windows that the chemist chooses.
-import ./energy { Energy, Grid, Kev, kev_text }
+import ./energy { Energy, Grid, Kev, Span, kev_text }
 import ./runs { Name }
 import ./spectrum { Count, Spectrum, nearest_count_below }
 import ./sums { Sum }
@@ -60,6 +60,30 @@ pub fn rate_in(window: Window, sum: Sum) -> Rate {
 
   counts = Spectrum(sum.grid.scale, sum.binned.channels).counts_between(window.low, window.high)
   Rate { counts, live_ms: sum.live_ms }
+}
+
+// How many of a sum's measurements had no channels for some of the energies that this window's
+// counts are taken from. Their live time is in the rate all the same, so it may be too low.
+pub fn count_falling_short(window: Window, sum: Sum) -> Int {
+  require window.is_inside(sum.grid)
+
+  // It's 0 only if the window's energies were being counted for all of the rate's live time.
+  claim if result == 0 {
+    every _, member in sum.members {
+      member.span.low <= window.low and window.high <= member.span.high
+    }
+  }
+
+  needed = window.widened_to_channels(sum.grid)
+  sum.members.values().count(member => not member.span.covers(needed))
+}
+
+fn Window.widened_to_channels(self, grid: Grid) -> Span {
+  require @is_inside(grid)
+
+  first = (@low.units - grid.scale.offset.units) / grid.scale.gain.units
+  end = (@high.units - grid.scale.offset.units).ceil_div(grid.scale.gain.units)
+  Span { low: grid.scale.edge(first), high: grid.scale.edge(end) }
 }
 
 const places = 4

@@ -1,14 +1,16 @@
 // One sample's summed spectrum. Counts and live time can only enter it together.
-import ./energy { Grid, Scale }
+import ./energy { Grid, Scale, Span }
 import ./runs { Run, RunId }
 import ./spectrum { Binned, Count, Spectrum }
 
-// What one measurement brought to a sum. `spectrum` is its own channels, on its corrected scale.
-pub data Member { counts: Count, live_ms: u32, spectrum: ProofOnly<Spectrum> }
+// What one measurement brought to a sum. `spectrum` is its own channels, on its corrected scale,
+// and `span` is the energies that they cover.
+pub data Member { counts: Count, live_ms: u32, span: Span, spectrum: ProofOnly<Spectrum> }
 
 pub spec fn Member.is_made_from(self, run: Run, scale: Scale) -> Bool {
   @counts == run.counts.sum()
     and @live_ms == run.live_ms
+    and @span == Span { low: scale.edge(0), high: scale.edge(run.counts.size) }
     and @spectrum.scale == scale
     and @spectrum.counts == run.counts.map(count => Count(count))
 }
@@ -60,7 +62,13 @@ pub fn Sum.add(edit self, run: Run, scale: Scale) {
 
   counts: List<Count> = run.counts.map(count => Count(count))
   corrected = Spectrum(scale, counts)
-  member = Member { counts: counts.sum(), live_ms: run.live_ms, spectrum: proof_only(corrected) }
+  member = Member {
+    counts: counts.sum(),
+    live_ms: run.live_ms,
+    span: Span { low: scale.edge(0), high: scale.edge(counts.size) },
+    spectrum: proof_only(corrected),
+  }
+
   @total = @total.checked_add(member.counts) else fail TooManyCounts {}
   @binned.add(corrected.rebin(@grid))
   @live_ms += member.live_ms

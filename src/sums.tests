@@ -23,7 +23,13 @@ test "a sum outgrows the 32 bits of a file's counts and times" {
 
 test "a total that an Int can't hold is refused" {
   total = Int.max_value() - 1
-  member = Member { counts: total, live_ms: 0, spectrum: proof_only(Spectrum(grid.scale, [total])) }
+  member = Member {
+    counts: total,
+    live_ms: 0,
+    span: Span { low: 0, high: 1 },
+    spectrum: proof_only(Spectrum(grid.scale, [total])),
+  }
+
   var sum = Sum {
     grid,
     members: Map.of_pairs([(fixtures.id_at(0), member)]),

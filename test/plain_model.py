@@ -68,6 +68,20 @@ def scale_for(run, runs):
     return best.scale if is_alone(best) and abs(best.minute - run.minute) <= 480 else None
 
 
+def warning(summed, scales, edges, window):
+    """Returns the words after a rate, if some runs miss part of a channel in its window."""
+    used = [pair for pair in zip(edges, edges[1:]) if pair[0] < window[1] and window[0] < pair[1]]
+
+    def covers(run):
+        offset, gain = scales[run]
+        return all(offset <= low and high <= offset + gain * len(run.counts) for low, high in used)
+
+    short = sum(not covers(run) for run in summed)
+    noun = "measurement" if len(summed) == 1 else "measurements"
+    words = f"may be too low: not covered by {short} of {len(summed)} {noun}".split()
+    return parsed([words])[0] if short else []
+
+
 def model(runs, edges, windows):
     """Returns the exit code, the CSV's rows, and the rows of the report's sums and rates."""
     scales = {run: scale_for(run, runs) for run in runs if run.sample}
@@ -87,6 +101,7 @@ def model(runs, edges, windows):
             rate = Fraction(nearest((high - low) / live * 10_000), 10_000)
             noise = Fraction(f"{math.sqrt(high - low) * 1000 / int(live * 1000):.4f}")
             rates.append([sample, name, "-".join(map(kev, window)), high - low, rate, noise])
+            rates[-1] += warning(summed, scales, edges, window)
 
     return 0 if all(scales.values()) else 1, saved, sums, rates
 
