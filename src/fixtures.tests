@@ -54,13 +54,17 @@ pub fn run_record(run: Run) -> List<u8> {
 fn name_bytes(name: Str) -> List<u8> { concat([[u8(name.size)], name]) }
 fn energy_bytes(value: Kev) -> List<u8> { copy u64.wrap(value.units).le_bytes()[..] }
 
-// 1,024 channels of a falling background, with a peak 8 channels wide at each position.
-pub fn counts_with_peaks(positions: [F64], height: F64 = 5000.0) -> List<u32> {
+// 1,024 channels of a falling background, with a peak 8 channels wide for each position and height.
+pub fn counts_with_heights(peaks: [(F64, F64)]) -> List<u32> {
   List.filled_by(1024, channel => {
     middle = F64(channel) + 0.5
-    signal = positions.sum(position => height * (-((middle - position) / 3.4).powi(2) / 2.0).exp())
+    signal = peaks.sum(((at, height)) => height * (-((middle - at) / 3.4).powi(2) / 2.0).exp())
     u32((300.0 - middle / 5.0 + signal).round().to_int() else panic("it's finite"))
   })
+}
+
+pub fn counts_with_peaks(positions: [F64], height: F64 = 5000.0) -> List<u32> {
+  counts_with_heights(positions.map(position => (position, height)))
 }
 
 // What a detector whose true scale is `scale` counts from a source with these lines.

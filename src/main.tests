@@ -110,6 +110,14 @@ test "the fit may miss a line by --max-residual, which is 0.02 keV by default" w
   })
 }
 
+// The detector hasn't drifted, but titanium's strong line pushes the peak of its weak one aside.
+test "a reference isn't used if its only two peaks disturb each other" with scenarios {
+  counts = fixtures.counts_with_heights([(4.511 / 0.02, 5000.0), (4.932 / 0.02, 650.0)])
+  with_files(() => {
+    expect not is_summed_using(run_of(:reference([4.511, 4.932]), 0, counts))
+  })
+}
+
 // The rows that are saved for b.ore, which has 10, 20, 30 and 40 counts from 0.1 to 0.18 keV.
 fn saved_rows(options: Str) -> List<Text> {
   expect run_command("b.ore ref.ore -o sums.csv {options}").exit_code == 0
