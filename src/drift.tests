@@ -1,4 +1,5 @@
-import ./fixtures { counts_of_lines }
+import random
+import ./fixtures { counts_of_lines, counts_with_heights, with_noise }
 
 const usual = Tolerances { max_shift: 0.25, max_residual: 0.02 }
 
@@ -14,6 +15,54 @@ test "a drifted scale is recovered to 1 eV in every channel" (offset: Drift, gai
   for channel in [0, 1024] {
     expect (scale.edge(channel) - truth.edge(channel)).abs() <= 0.001
   }
+}
+
+// Two or three lines, close or far apart and faint or strong, and perhaps an unlisted peak beside
+// the first. Returns the counts and the lines.
+fn drawn_reference(seed: Int, truth: Scale) -> (List<u32>, List<Energy>) {
+  var rng = random.new(u32(seed))
+  var lines: List<Energy> = [Kev.units((2000 + rng.below(4000)) * 1_000_000)]
+  for n in 0..1 + rng.below(2) {
+    gap_ev = 300 + rng.below(100 << rng.below(7))
+    lines.push(lines[n] + Kev.units(gap_ev * 1_000_000))
+  }
+
+  var positions = lines.map(line => F64(line.units - truth.offset.units) / F64(truth.gain.units))
+  if rng.below(2) == 0 { positions.push(positions[0] - 20.0 - 15.0 * rng.float()) }
+
+  heights = positions.map(position => (position, F64(100 << rng.below(10))))
+  (with_noise(counts_with_heights(heights), edit rng), lines)
+}
+
+test "whatever its lines are, an accepted reference gives the true gain to 1%" {
+  truth = Scale { offset: 0.03, gain: 0.0201 }
+  var errors = List<F64>()
+  for seed in 0..5000 {
+    (counts, lines) = drawn_reference(seed, truth)
+    scale = judged(counts, lines) catch _ { continue }
+    errors.push((F64(scale.gain.units) / F64(truth.gain.units) - 1.0).abs())
+  }
+
+  expect errors.count(error => error > 0.01) == 0
+  expect errors.count(error => error > 0.005) < errors.size / 100
+  expect errors.size > 2000
+}
+
+// Manganese, iron, copper, and titanium with copper. The second line of each is the weaker one.
+const standards: List<List<Energy>> = [
+  [5.895, 6.49],
+  [6.404, 7.058],
+  [8.048, 8.905],
+  [4.511, 4.932, 8.048],
+]
+
+test "the usual standards are accepted, though their lines are close" {
+  lines = standards[each(0..standards.size)]
+  counts = counts_with_heights(lines.map(line => {
+    (F64(line.units) / 2e7, if line == lines[1] { 1300.0 } else { 10_000.0 })
+  }))
+
+  expect (judged(counts, lines).gain - 0.02).abs() < 0.00004
 }
 
 test "peaks that aren't known lines are ignored" {

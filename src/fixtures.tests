@@ -1,5 +1,6 @@
 // Makes runs and files for the other tests.
 import crc
+import random
 import ./catalog { Catalog }
 import ./drift { Tolerances }
 import ./energy { Kev, Scale }
@@ -65,6 +66,12 @@ pub fn counts_with_heights(peaks: [(F64, F64)]) -> List<u32> {
 
 pub fn counts_with_peaks(positions: [F64], height: F64 = 5000.0) -> List<u32> {
   counts_with_heights(positions.map(position => (position, height)))
+}
+
+pub fn with_noise(means: [u32], edit rng: random.Rng) -> List<u32> {
+  means.map(mean => {
+    u32((F64(mean) + rng.normal() * F64(mean).sqrt()).round().to_int() else panic("it's finite"))
+  })
 }
 
 // What a detector whose true scale is `scale` counts from a source with these lines.

@@ -1,5 +1,5 @@
 import random
-import ./fixtures { counts_with_peaks }
+import ./fixtures { counts_with_peaks, with_noise }
 
 test "a peak on a slope is placed within a twentieth of a channel" {
   position = 300.0 + F64(each(0..10)) / 10.0
@@ -10,11 +10,7 @@ test "a peak on a slope is placed within a twentieth of a channel" {
 
 test "counting noise neither adds peaks nor moves them far" (seed: u32) {
   var rng = random.new(seed)
-  noisy = counts_with_peaks([200.3, 800.7]).map(mean => {
-    u32((F64(mean) + rng.normal() * F64(mean).sqrt()).round().to_int() else panic("it's finite"))
-  })
-
-  found = find(noisy, 8)
+  found = find(with_noise(counts_with_peaks([200.3, 800.7]), edit rng), 8)
   expect found.size == 2
   expect (found[0] - 200.3).abs() < 0.2 and (found[1] - 800.7).abs() < 0.2
 }
