@@ -24,6 +24,8 @@
   in any way, a measurement is set aside and a reference is rejected.
 - A measurement whose live time is zero, or above its real time, is set aside. A reference's live
   time isn't used.
+- Where a channel is as wide as a peak, a peak that's split about evenly between two channels isn't
+  found, so its reference is rejected.
 - The time between runs is taken between their starts. Of two references that are equally near, the
   earlier is used. A reference may be in any of the files.
 - Sample names are compared exactly, so `core-17` and `Core-17` are two samples.

@@ -49,7 +49,9 @@ A reference is accepted if:
 - each line has exactly one peak of its own within `--max-shift` (0.25 keV), where a peak has to
   rise more than eight standard deviations above both its sides;
 - a straight line fitted to the peaks misses none by more than `--max-residual` (0.02 keV), and has
-  a gain within 5% of the calibration's.
+  a gain within 5% of the calibration's;
+- the peaks are strong enough, and far enough apart, to give that gain to 0.25% (one standard
+  deviation). If they aren't, count for longer, or list a line that's further from the others.
 
 ## How it's checked
 
@@ -76,8 +78,9 @@ about results cover the runs of the program that give one.
 - Every named file is read, and what's combined is just the runs that were decoded, less those
   excluded. The channels and limits are the ones in the options.
 - The references that are judged are just the ones among those runs. One is accepted only if its
-  copies agree, and the peaks that were found and the scale that was fitted pass the three checks
-  above. Finding the peaks, fitting the scale, and that a good reference passes are only tested.
+  copies agree, and the peaks that were found and the scale that was fitted pass the first three
+  checks above. The fourth, finding the peaks, fitting the scale, and that a good reference passes
+  are only tested.
 - A measurement is summed if and only if its copies agree, its live time is possible, and the
   nearest reference with its detector and calibration is accepted and within the time limit.
 - A sum holds all its sample's accepted measurements, each once, and no others.

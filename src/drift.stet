@@ -1,10 +1,12 @@
 // Works out a detector's true energy scale from a reference, or says why it can't be trusted.
 import ./energy { Energy, Kev, Offset, Scale, Width, kev_text }
-import ./peaks
+import ./peaks { Peak }
 import ./runs { Calibration, RawCounts }
 
-// Two lines always fit a straight line, so this is what catches a bad pair that's close together.
+// Two lines always fit a straight line, so these are what catch a bad pair. The second is one
+// standard deviation, and is 25 eV in every 10 keV.
 const max_gain_change_percent = 5
+const max_gain_uncertainty_percent = 0.25
 
 // How far a peak may be from its known line: `max_shift` on the calibration's scale, and
 // `max_residual` on the corrected one.
@@ -16,6 +18,7 @@ pub type Rejection =
   | ambiguous(line: Energy)
   | implausible_scale
   | poor_fit(line: Energy)
+  | uncertain_gain
 
 pub fn Rejection.message(self) -> Text {
   match self {
@@ -24,11 +27,12 @@ pub fn Rejection.message(self) -> Text {
     :ambiguous(line) => "peaks and lines don't pair off near {kev_text(line)} keV"
     :implausible_scale => "the fitted scale is too far from the calibration"
     :poor_fit(line) => "the fitted scale misses the line at {kev_text(line)} keV"
+    :uncertain_gain => "its peaks are too faint or too close together to give the gain"
   }
 }
 
-// A known line, and the position of its peak in channels.
-data Anchor { line: Energy, position: F64 }
+// A known line and its peak.
+data Anchor { line: Energy, peak: Peak }
 
 // Whether this scale puts a position in channels within `limit` of a line.
 spec fn is_near(scale: Scale, position: F64, line: Energy, limit: Width) -> Bool {
@@ -37,14 +41,14 @@ spec fn is_near(scale: Scale, position: F64, line: Energy, limit: Width) -> Bool
 }
 
 // The peak that's within `limit` of a line, if there's exactly one.
-spec fn only_peak(positions: [F64], scale: Scale, line: Energy, limit: Width) -> F64? {
-  [peak] = positions.filter(position => is_near(scale, position, line, limit)) else return none
+spec fn only_peak(found: [Peak], scale: Scale, line: Energy, limit: Width) -> Peak? {
+  [peak] = found.filter(peak => is_near(scale, peak.position, line, limit)) else return none
   peak
 }
 
-// What's asked of a reference whose peaks were found at `positions`, and of its fitted scale.
+// What's asked of a reference in which these peaks were found, and of its fitted scale.
 pub spec fn passes_checks(
-  positions: [F64],
+  found: [Peak],
   lines: [Energy],
   nominal: Scale,
   fitted: Scale,
@@ -53,10 +57,10 @@ pub spec fn passes_checks(
   lines.size >= 2
     and 95 * nominal.gain.units <= 100 * fitted.gain.units <= 105 * nominal.gain.units
     and every n, line in lines {
-      only_peak(positions, nominal, line, tolerances.max_shift) is some(peak)
-        and is_near(fitted, peak, line, tolerances.max_residual)
+      only_peak(found, nominal, line, tolerances.max_shift) is some(peak)
+        and is_near(fitted, peak.position, line, tolerances.max_residual)
         and every earlier in lines[..n] {
-          only_peak(positions, nominal, earlier, tolerances.max_shift) != peak
+          only_peak(found, nominal, earlier, tolerances.max_shift)?.position != peak.position
         }
     }
 }
@@ -83,10 +87,14 @@ pub fn corrected_scale(
     fail Rejection.poor_fit(worst.line)
   }
 
+  if gain_uncertainty_percent(anchors) > max_gain_uncertainty_percent {
+    fail Rejection.uncertain_gain
+  }
+
   scale
 }
 
-pub fn peaks_of(counts: RawCounts, calibration: Calibration) -> List<F64> {
+pub fn peaks_of(counts: RawCounts, calibration: Calibration) -> List<Peak> {
   // Peaks are looked for at the calibration's resolution, rounded up to whole channels.
   claim before peaks.find(_, width) {
     gain = calibration.scale.gain.units
@@ -96,25 +104,25 @@ pub fn peaks_of(counts: RawCounts, calibration: Calibration) -> List<F64> {
   peaks.find(counts, calibration.resolution.units.ceil_div(calibration.scale.gain.units))
 }
 
-fn find_anchors(positions: [F64], lines: [Energy], scale: Scale, max_shift: Width) -> List<Anchor> {
+fn find_anchors(found: [Peak], lines: [Energy], scale: Scale, max_shift: Width) -> List<Anchor> {
   claim if succeeds { result.size == lines.size }
   claim if succeeds {
     every n, anchor in result {
       anchor.line == lines[n]
-        and identical(only_peak(positions, scale, lines[n], max_shift), some(anchor.position))
-        and every earlier in result[..n] { earlier.position != anchor.position }
+        and identical(only_peak(found, scale, lines[n], max_shift), some(anchor.peak))
+        and every earlier in result[..n] { earlier.peak.position != anchor.peak.position }
     }
   }
 
   var anchors = List<Anchor>()
   for line in lines {
-    nearby = positions.filter(position => Anchor { line, position }.is_within(max_shift, scale))
-    position = nearby.first() else fail Rejection.no_peak(line)
-    if nearby.size > 1 or anchors.any(anchor => anchor.position == position) {
+    nearby = found.filter(peak => Anchor { line, peak }.is_within(max_shift, scale))
+    peak = nearby.first() else fail Rejection.no_peak(line)
+    if nearby.size > 1 or anchors.any(anchor => anchor.peak.position == peak.position) {
       fail Rejection.ambiguous(line)
     }
 
-    anchors.push(Anchor { line, position })
+    anchors.push(Anchor { line, peak })
   }
 
   anchors
@@ -122,7 +130,7 @@ fn find_anchors(positions: [F64], lines: [Energy], scale: Scale, max_shift: Widt
 
 // How far this scale puts the peak from its line, in Kev's units.
 fn Anchor.miss(self, scale: Scale) -> F64 {
-  (F64(scale.offset.units) + F64(scale.gain.units) * @position - F64(@line.units)).abs()
+  (F64(scale.offset.units) + F64(scale.gain.units) * @peak.position - F64(@line.units)).abs()
 }
 
 fn Anchor.is_within(self, tolerance: Width, scale: Scale) -> Bool {
@@ -131,17 +139,32 @@ fn Anchor.is_within(self, tolerance: Width, scale: Scale) -> Bool {
 
 // The least-squares line through the anchors, or none if that's outside a Scale's ranges.
 fn fit(anchors: [Anchor]) -> Scale? {
-  mean_position = anchors.sum(anchor => anchor.position) / F64(anchors.size)
+  mean_position = mean_position_of(anchors)
   mean_energy = anchors.sum(anchor => F64(anchor.line.units)) / F64(anchors.size)
-  variance = anchors.sum(anchor => (anchor.position - mean_position).powi(2))
+  variance = anchors.sum(anchor => (anchor.peak.position - mean_position).powi(2))
   covariance = anchors.sum(anchor => {
-    (anchor.position - mean_position) * (F64(anchor.line.units) - mean_energy)
+    (anchor.peak.position - mean_position) * (F64(anchor.line.units) - mean_energy)
   })
 
   slope = covariance / variance
   gain = try slope.round().to_int()
   offset = try (mean_energy - slope * mean_position).round().to_int()
   Scale { offset: try Offset.of(Kev.units(offset)), gain: try Width.of(Kev.units(gain)) }
+}
+
+fn mean_position_of(anchors: [Anchor]) -> F64 {
+  anchors.sum(anchor => anchor.peak.position) / F64(anchors.size)
+}
+
+// What the peaks' own uncertainties come to in `fit`'s gain. The closer they lie, the more it is.
+fn gain_uncertainty_percent(anchors: [Anchor]) -> F64 {
+  mean_position = mean_position_of(anchors)
+  variance = anchors.sum(anchor => (anchor.peak.position - mean_position).powi(2))
+  weighted = anchors.sum(anchor => {
+    ((anchor.peak.position - mean_position) * anchor.peak.uncertainty).powi(2)
+  })
+
+  100.0 * weighted.sqrt() / variance
 }
 
 fn is_plausible(fitted: Width, nominal: Width) -> Bool {

@@ -45,7 +45,7 @@ test "whatever its lines are, an accepted reference gives the true gain to 1%" {
 
   expect errors.count(error => error > 0.01) == 0
   expect errors.count(error => error > 0.005) < errors.size / 100
-  expect errors.size > 2000
+  expect errors.size > 1500
 }
 
 // Manganese, iron, copper, and titanium with copper. The second line of each is the weaker one.
@@ -120,9 +120,9 @@ test "broad, faint peaks are found if the calibration's resolution is as broad" 
 
 test "narrow peaks that lie close together are told apart at a fine resolution" {
   scale = Scale { offset: 0, gain: 0.1 }
-  counts = flat_peaks([50, 54], 1, height: 100)
+  counts = flat_peaks([50, 54, 400], 1, height: 100)
   calibration = Calibration { scale, resolution: each(Kev(0.1), 0.001) }
-  expect corrected_scale(counts, [5.05, 5.45], calibration, usual) == scale
+  expect corrected_scale(counts, [5.05, 5.45, 40.05], calibration, usual) == scale
 }
 
 // The peaks are off by 10 eV in turns that cancel, so only a fit of all of them finds the true

@@ -72,6 +72,7 @@ test "the report says why each reference was rejected" {
     run_of(:reference([5, 15]), 4, counts_of_lines([4.8, 5.2, 15])),
     run_of(:reference([5, 6]), 5, counts_of_lines([4.9, 6.1])),
     run_of(:reference([5, 10, 15]), 6, counts_of_lines([5, 10.06, 15])),
+    run_of(:reference([5, 5.4]), 7, counts_of_lines([5, 5.4])),
   ])
 
   expect reference_table(combined) == """
@@ -83,6 +84,7 @@ test "the report says why each reference was rejected" {
     X1@1970-01-01T00:04:00Z  rejected: peaks and lines don't pair off near 5 keV
     X1@1970-01-01T00:05:00Z  rejected: the fitted scale is too far from the calibration
     X1@1970-01-01T00:06:00Z  rejected: the fitted scale misses the line at 10 keV
+    X1@1970-01-01T00:07:00Z  rejected: its peaks are too faint or too close together to give the gain
 
     """
 }

@@ -8,6 +8,9 @@ import ./runs { RawCounts }
 // How many standard deviations of counting noise a peak must rise above both of its sides.
 const min_significance = 8
 
+// Both are in channels. `uncertainty` is about one standard deviation of the position's error.
+pub data Peak { position: F64, uncertainty: F64 }
+
 // The three windows' counts when the middle one is centered on `position`.
 data Windows { position: F64, left: Int, middle: Int, right: Int }
 
@@ -40,21 +43,49 @@ fn center_of(lobe: [Windows]) -> F64 {
   lobe.sum(at => at.position * F64(at.response())) / lobe.sum(at => F64(at.response()))
 }
 
-// Returns the peaks' positions in rising order, where channel n runs from n to n + 1. `width` is a
-// peak's full width at half its height, in channels.
-pub fn find(counts: RawCounts, width: Int) -> List<F64> {
+// A significant lobe. `height` is its greatest response, and `noise` is one standard deviation of
+// that.
+data Lobe { center: F64, height: F64, noise: F64 }
+
+fn Lobe.new(stretch: [Windows]) -> Lobe {
+  top = stretch.max_by(at => at.response()) else panic("a stretch isn't empty")
+  noise = F64(4 * top.middle + top.left + top.right).sqrt()
+  Lobe { center: center_of(stretch), height: F64(top.response()), noise }
+}
+
+// A center is moved by counting noise, and by where the peak happens to lie between channel edges.
+// The constants here and in `push_from` were fitted to Gaussian peaks, and peaks.tests checks them.
+fn Lobe.scatter(self, width: F64) -> F64 {
+  (0.4 * width * @noise / @height).hypot(0.18 / width.pow(1.5))
+}
+
+// The response dips beside a peak, and that dip eats into a neighbor's lobe and moves its center.
+fn Lobe.push_from(self, neighbor: Lobe, width: F64) -> F64 {
+  widths_apart = (neighbor.center - @center) / width
+  4.0 * width * neighbor.height / @height * (-widths_apart.powi(2) / 1.2).exp()
+}
+
+// Returns the peaks in rising order, where channel n runs from n to n + 1. `width` is a peak's full
+// width at half its height, in channels.
+pub fn find(counts: RawCounts, width: Int) -> List<Peak> {
   require width >= 1
 
   slid = slide_windows(counts, width)
   stretches = slid.chunks_by(at => at.response() > 0)
-  var positions = List<F64>()
+  var lobes = List<Lobe>()
 
   // The first and last stretches are cut off by the spectrum's ends, so their centers are unknown.
   for index in 1..stretches.size - 1 {
-    if stretches[index].any(at => at.is_significant()) {
-      positions.push(center_of(stretches[index]))
-    }
+    if stretches[index].any(at => at.is_significant()) { lobes.push(Lobe(stretches[index])) }
   }
 
-  positions
+  List.filled_by(lobes.size, n => {
+    var uncertainty = lobes[n].scatter(F64(width))
+    for beside in [n - 1, n + 1] {
+      neighbor = lobes.get(beside) else continue
+      uncertainty = uncertainty.hypot(lobes[n].push_from(neighbor, F64(width)))
+    }
+
+    Peak { position: lobes[n].center, uncertainty }
+  })
 }

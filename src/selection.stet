@@ -52,8 +52,8 @@ pub spec fn is_sound(gathered: Catalog, id: RunId, scale: Scale, policy: Policy)
   entry = gathered.entries.get(id) else return false
   [run] = entry.versions else return false
   :reference(lines) = run.subject else return false
-  positions = drift.peaks_of(run.counts, run.calibration)
-  drift.passes_checks(positions, lines, run.calibration.scale, scale, policy.tolerances)
+  found = drift.peaks_of(run.counts, run.calibration)
+  drift.passes_checks(found, lines, run.calibration.scale, scale, policy.tolerances)
 }
 
 // Returns the references in the order of their ids.

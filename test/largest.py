@@ -11,8 +11,8 @@ from simulate import calibration, measurement, reference, save
 
 def check(file, channels, gain, measurements):
     spikes = [0] * channels
-    spikes[channels // 4] = spikes[channels // 2] = 2**32 - 1
-    lines = [channels // 4 * gain + 0.07, channels // 2 * gain + 0.09]
+    spikes[2] = spikes[channels - 3] = 2**32 - 1
+    lines = [2 * gain + 0.07, (channels - 3) * gain + 0.09]
     full = [2**32 - 1] * channels
     records = [calibration("XRF1", 0, gain, gain)]
     for n in range(measurements):
@@ -28,4 +28,4 @@ def check(file, channels, gain, measurements):
 
 
 check("wide.ore", channels=65_536, gain=0.001, measurements=300)
-check("many.ore", channels=64, gain=0.25, measurements=100_000)
+check("many.ore", channels=128, gain=0.25, measurements=100_000)

@@ -18,8 +18,8 @@ import simulate
 
 # A reference has no sample. `scale` is its true offset and gain, or none if it has no peaks.
 Run = collections.namedtuple("Run", "detector minute sample live_ms counts scale")
-CHANNELS = 40
-SPIKES = [10, 30]
+CHANNELS = 130
+SPIKES = [10, 120]
 
 
 def nearest(value):
@@ -115,7 +115,7 @@ def parsed(rows):
 
 
 def run_program(files, options):
-    command = [os.environ["PROGRAM"], *files, "-o", "sums.csv", *options.split()]
+    command = [os.environ["PROGRAM"], *files, "-o", "sums.csv", "--max-shift=0.6", *options.split()]
     ran = subprocess.run(command, capture_output=True, text=True)
     assert ran.stderr == "", ran
     return ran.returncode, ran.stdout, open("sums.csv").read()
