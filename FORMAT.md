@@ -12,7 +12,8 @@ Numbers are little-endian, with no padding between them.
 ## Values
 - An **energy** is an i64 in micro-electronvolts, so 1 keV is 1,000,000,000. It's at most 1,000 keV.
 - A **name** is a u8 size and then that many bytes of UTF-8. It can't be empty, begin or end with a
-  space, or hold a control character.
+  space, or hold a control character, a line or paragraph separator, or a mark that changes the
+  direction of text.
 - A **run** is one period of counting, with these fields:
 
   | Field | Bytes |

@@ -4,14 +4,29 @@
 - **Which reference belongs to a measurement?** SPEC.md doesn't say. It's the one nearest in time,
   from the same detector and with the same calibration. If that one is rejected, the measurement is
   set aside even when a good one is further away, since the rejection may mean that the scale jumped.
+  A jump between two good references isn't noticed: one of 0.2 keV halved the iron rate of a
+  measurement between them. Such measurements could be set aside, or given a scale in between.
 - **What makes a reference acceptable?** SPEC.md gives no numbers, so a chemist should confirm the
-  ones in README.md.
+  ones in README.md. Two lines are enough, but then nothing shows that an unlisted line has merged
+  with one of them. One 0.2 keV away put the gain 1.8% off, and halved a rate at 17.5 keV. Asking
+  for three lines would help, but would rule out sources such as iron-55.
+- **What if a measurement doesn't cover a window?** The rate is given and marked. It could be left
+  out, change the exit code, or use only the measurements that do cover it. The CSV has no mark, and
+  gives the whole live time even for channels that some measurements didn't reach.
+- **Is a copy with another start time the same measurement?** It's taken for a new one and summed
+  again, even if its counts are identical or the two overlap in time. Both could be set aside.
+- **Should counts be rounded for each measurement, or once for a sum?** For each. Where channels
+  hold a count or less, the roundings lean the same way: 300 one-second runs gave a false spike of
+  125 counts among channels of 68. Rounding once would mend that, but a sum would no longer be its
+  measurements' whole counts added together.
+- **Should a window have to end at the edges of common channels?** It needn't, so coarse channels
+  spoil a rate with no warning. In the README, `--step 1` turns an iron rate of 905 into 366.
 - **Should a rate have its background taken off?** It doesn't: a rate is all the counts in a window.
 
 ## Rules that must always hold
 1. No count is lost or invented. A sum holds, in whole numbers, exactly the counts of the
    measurements in it, including those below and above its channels.
-2. Counts end up at their corrected energy, as nearly as whole numbers allow.
+2. Each measurement's counts end up at their corrected energy, as nearly as whole numbers allow.
 3. A rate is counts divided by the live time of just the measurements that were summed. If one
    of them didn't cover the window, I'm told.
 4. A measurement without an acceptable reference is never summed, and I'm told why.

@@ -29,7 +29,8 @@ reaches past the energies that one of the sample's measurements covered.
 
 For each sample, sums.csv has a row for every channel, and rows called `below` and `above` for the
 counts outside them. `--start`, `--step` and `--channels` choose the channels, which are otherwise
-2,048 of 0.02 keV from 0.
+2,048 of 0.02 keV from 0. Rates are taken from these channels, so keep them much narrower than a
+peak.
 
 | Exit code | Meaning |
 |-|-|
@@ -53,6 +54,9 @@ A reference is accepted if:
 - the peaks are strong enough, and far enough apart, to give that gain to 0.25% (one standard
   deviation). If they aren't, count for longer, or list a line that's further from the others.
 
+List three lines or more if you can. With two, an unlisted line that overlaps one of them can shift
+the scale unnoticed.
+
 ## How it's checked
 
 The proofs are about the values in memory, between reading the files and writing the text. Those
@@ -66,9 +70,11 @@ about results cover the runs of the program that give one.
 - When a measurement is moved onto the common channels, the counts below each edge are within half
   a count of the exact figure, taking counts to be spread evenly across each original channel.
 - Each channel of a sum is its measurements' moved channels added together, each on the scale of
-  its own reference. So are its counts below and above.
+  its own reference. So are its counts below and above. Each measurement is rounded by itself, so
+  the roundings can add up.
 - A window's counts are the sum's counts below its top less those below its bottom, each to the
-  nearest count. For a window of whole channels, that's just those channels added up.
+  nearest count, taking counts to be spread evenly across each common channel. For a window of whole
+  channels, that's just those channels added up.
 - A rate is those counts divided by the total live time of the summed measurements, to the nearest
   0.0001. Writing out its digits, and its `+/-`, are only tested.
 - If a measurement in a sum doesn't cover a window, the check behind "may be too low" finds that
@@ -83,7 +89,8 @@ about results cover the runs of the program that give one.
   are only tested.
 - A measurement is summed if and only if its copies agree, its live time is possible, and the
   nearest reference with its detector and calibration is accepted and within the time limit.
-- A sum holds all its sample's accepted measurements, each once, and no others.
+- A sum holds all its sample's accepted measurements, each once, and no others. A measurement is
+  known by its detector and start time, so a copy with either changed counts as another.
 - Every measurement has an outcome, and one that's set aside has a reason that's true. Those whose
   outcome is "summed" are just the ones in the sums.
 - The words for an outcome begin with "summed" or "set aside", and those for a verdict with
