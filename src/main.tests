@@ -278,3 +278,16 @@ test "an excluded measurement isn't summed, and a mistyped one is refused" with 
       == refusal("X1@1970-01-01T00:20:00Z can't be excluded, since no file holds it")
   })
 }
+
+// The scale jumps at 11:00, so the measurement at 10:50 is nearer to a reference from after that.
+test "a measurement is set aside if the scale jumped between its references" with scenarios {
+  iron = run_of(:sample("A"), 650, counts_of_lines([6.4]))
+  with_files(() => {
+    write_file("jump.ore", file_of([reference_at(480), iron, reference_at(720, offset: 0.2)]))
+    ran = run_command("jump.ore -w Fe=6.2:6.6")
+    expect ran.exit_code == 1
+    expect ran.stdout.contains(
+      "set aside: the scale moved between X1@1970-01-01T08:00:00Z and X1@1970-01-01T12:00:00Z\n"
+    )
+  })
+}
