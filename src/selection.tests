@@ -1,3 +1,4 @@
+import ./energy { Kev }
 import ./fixtures { blank_reference_at, catalog_of, id_at, reference_at, run_of, usual_policy }
 
 fn measurement() -> Run { run_of(:sample("A"), 600, [1]) }
@@ -61,4 +62,41 @@ test "live time has to be above zero and at most the real time" {
 
 test "a reference's live time isn't used" {
   expect decided([Run { ..reference_at(590), live_ms: each(0, 50_001) }]).uses_reference_at(590)
+}
+
+// How far a detector is from its calibration, in eV at 0 keV and in eV for each 20 keV.
+type Ev = Int where -100 <= it <= 100
+type Minutes = Int where 1 <= it <= 480
+data Shift { offset: Ev, stretch: Ev }
+
+fn Shift.scale(self) -> Scale {
+  Scale { offset: Kev.units(@offset * 1_000_000), gain: Kev.units(20_000_000 + @stretch * 1000) }
+}
+
+fn Shift.reference_at(self, minute: Int) -> Run {
+  run_of(:reference([5, 15]), minute, fixtures.counts_of_lines([5, 15], @scale()))
+}
+
+fn kev_at(scale: Scale, position: F64) -> F64 {
+  (F64(scale.offset.units) + F64(scale.gain.units) * position) / 1e9
+}
+
+// The detector goes steadily from one scale to the other, so its true scale is known at all times.
+// The margin of 1 eV is for finding the peaks.
+test "a measurement is summed just when its scale is right to 0.03 keV" (
+  first: Shift,
+  last: Shift,
+  since: Minutes,
+  until: Minutes,
+) {
+  nearest = if since <= until { first } else { last }
+  part = F64(since) / F64(since + until)
+  var error = 0.0
+  for position in [250.0, 750.0] {
+    truth = (1.0 - part) * kev_at(first.scale(), position) + part * kev_at(last.scale(), position)
+    error = max(error, (kev_at(nearest.scale(), position) - truth).abs())
+  }
+
+  decision = decided([first.reference_at(600 - since), last.reference_at(600 + until)])
+  expect if decision is :summed(_, _) { error < 0.031 } else { error > 0.029 }
 }
