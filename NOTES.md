@@ -4,8 +4,6 @@
 - **Which reference belongs to a measurement?** SPEC.md doesn't say. It's the one nearest in time,
   from the same detector and with the same calibration. If that one is rejected, the measurement is
   set aside even when a good one is further away, since the rejection may mean that the scale jumped.
-  A jump between two good references isn't noticed: one of 0.2 keV halved the iron rate of a
-  measurement between them. Such measurements could be set aside, or given a scale in between.
 - **What makes a reference acceptable?** SPEC.md gives no numbers, so a chemist should confirm the
   ones in README.md. Two lines are enough, but then nothing shows that an unlisted line has merged
   with one of them. One 0.2 keV away put the gain 1.8% off, and halved a rate at 17.5 keV. Asking
@@ -29,7 +27,8 @@
 2. Each measurement's counts end up at their corrected energy, as nearly as whole numbers allow.
 3. A rate is counts divided by the live time of just the measurements that were summed. If one
    of them didn't cover the window, I'm told.
-4. A measurement without an acceptable reference is never summed, and I'm told why.
+4. A measurement without an acceptable reference, or whose drift is over the limit, is never summed,
+   and I'm told why.
 5. No measurement enters a sum twice, however many files hold it.
 6. The order in which I name the files doesn't change a result.
 7. A damaged file never gives a result, and my raw files are never overwritten.
@@ -43,6 +42,7 @@
   found, so its reference is rejected.
 - The time between runs is taken between their starts. Of two references that are equally near, the
   earlier is used. A reference may be in any of the files.
+- A drift is worked out exactly from the fitted scales, and not from the report's rounded figures.
 - Sample names are compared exactly, so `core-17` and `Core-17` are two samples.
 - A sample whose measurements were all set aside has no sum and no rates.
 - A count that's split evenly between two channels goes to the lower one.

@@ -45,6 +45,17 @@ A measurement uses the reference nearest in time that has its detector and calib
 aside if there's none within `--max-age` (8h), or that one is rejected. `--exclude DETECTOR@TIME`
 leaves out a run that you know to be spoiled, so that the next nearest reference can serve.
 
+A measurement is also set aside if the scale moved around it. Its reference is compared with the
+nearest accepted one on its other side in time, if one with its detector and calibration is within
+`--max-age` of the measurement:
+- The *movement* is the most that the other's scale puts any of the first one's known lines from
+  where the first one's scale has it.
+- The *drift* is the movement, times the measurement's time from its reference, divided by the time
+  between the two references. It may be at most `--max-drift` (0.03 keV).
+
+The files can't say when a scale moved, so a jump close in time to a reference can still pass. So
+can any jump, if there's no reference on the other side.
+
 A reference is accepted if:
 - it lists at least two known lines;
 - each line has exactly one peak of its own within `--max-shift` (0.25 keV), where a peak has to

@@ -32,6 +32,7 @@ data Options {
   max_age: Age = 8h,              // the most time between a measurement and its reference
   max_shift: Width = 0.25,        // how far a reference's peak may have drifted from its line
   max_residual: Width = 0.02,     // how far it may be from its line after correction
+  max_drift: Width = 0.03,        // how far the scale may have moved from a measurement's reference
   excluded: List<RunId>,          // leave out a reference or a measurement, named as in the report
 }
 
@@ -46,6 +47,7 @@ Options is cli.Cli {
   step as "--step KEV"
   max_shift as "--max-shift KEV"
   max_residual as "--max-residual KEV"
+  max_drift as "--max-drift KEV"
   excluded as "-x --exclude RUN"
 }
 
@@ -55,7 +57,7 @@ fn Options.grid(self) -> Grid {
 
 fn Options.policy(self) -> Policy {
   tolerances = Tolerances { max_shift: @max_shift, max_residual: @max_residual }
-  Policy { tolerances, max_age: @max_age }
+  Policy { tolerances, max_age: @max_age, max_drift: @max_drift }
 }
 
 table Status    | code: u8 {
@@ -160,6 +162,7 @@ fn run(options: Options) -> Status {
   // The chemist's limits and channels are used just as they were given.
   claim before combine.combine(_, policy, grid) {
     policy.max_age == options.max_age
+      and policy.max_drift == options.max_drift
       and policy.tolerances.max_shift == options.max_shift
       and policy.tolerances.max_residual == options.max_residual
       and grid.scale.offset == options.start

@@ -4,7 +4,7 @@ import server/scenarios {
 }
 import ./energy { Kev }
 import ./fixtures { blank_reference_at, counts_of_lines, file_of, id_at, reference_at, run_of }
-import ./runs { Run }
+import ./runs { Calibration, Run, Subject }
 
 // Two common channels, which match the second and third of a corrected measurement.
 const small_grid = "--start 0.12 --channels 2"
@@ -289,5 +289,143 @@ test "a measurement is set aside if the scale jumped between its references" wit
     expect ran.stdout.contains(
       "set aside: the scale moved between X1@1970-01-01T08:00:00Z and X1@1970-01-01T12:00:00Z\n"
     )
+  })
+}
+
+// The laboratory's own cases follow. Each run has 72 channels, and starts some minutes after 06:00.
+fn lab_run(
+  take subject: Subject,
+  minute: Int,
+  first: Int,
+  peak: [u32],
+  live_ms: u32 = 10_000,
+) -> Run {
+  scale = Scale { offset: 0, gain: 0.100663296 }
+  Run {
+    id: RunId { detector: "XRF1", started: Moment.from_seconds(1_612_159_200 + 60 * minute) },
+    subject,
+    calibration: Calibration { scale, resolution: 0.201326592 },
+    real_ms: 30_000,
+    live_ms,
+    counts: List.filled_by(72, channel => peak.get(channel - first) else 0),
+  }
+}
+
+// Its peaks are 43 channels apart, and the lower one is in channel `first` and the next.
+fn lab_reference(minute: Int, first: Int) -> Run {
+  peaks = List.filled_by(45, n => u32(if n % 43 < 2 { 10_000 } else { 0 }))
+  lab_run(:reference([2.1, 6.4]), minute, first, peaks)
+}
+
+fn core(minute: Int, first: Int, peak: [u32]) -> Run {
+  lab_run(:sample("core-1"), minute, first, peak)
+}
+
+test "the drift may be as much as --max-drift, which is 0.03 keV by default" with scenarios {
+  with_files(() => {
+    write_file("jump.ore", file_of([
+      lab_reference(0, 21),
+      lab_reference(80, 18),
+      core(8, 63, [600, 4100, 4100, 600]),
+      core(9, 63, [600, 4101, 4100, 600]),
+      core(56, 63, [600, 4102, 4100, 600]),
+      core(73, 60, [600, 4103, 4100, 600]),
+    ]))
+
+    expect run_command("jump.ore -w Fe=6.2:6.6") == CommandResult {
+      exit_code: 1,
+      stdout: """
+        Reference                  Verdict
+        XRF1@2021-02-01T06:00:00Z  accepted: offset -100.0 eV, gain 100.0000 eV
+        XRF1@2021-02-01T07:20:00Z  accepted: offset 200.0 eV, gain 100.0000 eV
+
+        Sample  Measurement                Outcome
+        core-1  XRF1@2021-02-01T06:08:00Z  summed using XRF1@2021-02-01T06:00:00Z
+        core-1  XRF1@2021-02-01T06:09:00Z  set aside: the scale moved between XRF1@2021-02-01T06:00:00Z and XRF1@2021-02-01T07:20:00Z
+        core-1  XRF1@2021-02-01T06:56:00Z  set aside: the scale moved between XRF1@2021-02-01T06:00:00Z and XRF1@2021-02-01T07:20:00Z
+        core-1  XRF1@2021-02-01T07:13:00Z  summed using XRF1@2021-02-01T07:20:00Z
+
+        Sample  Summed  Live s  Below  Inside  Above  Total
+        core-1       2  20.000      0   18803      0  18803
+
+        Sample  Window  keV      Counts  Per live s     +/-
+        core-1  Fe      6.2-6.6   18803    940.1500  6.8562
+
+        """,
+    }
+
+    expect run_command("jump.ore --max-drift 0.09 -w Fe=6.2:6.6") == CommandResult {
+      stdout: """
+        Reference                  Verdict
+        XRF1@2021-02-01T06:00:00Z  accepted: offset -100.0 eV, gain 100.0000 eV
+        XRF1@2021-02-01T07:20:00Z  accepted: offset 200.0 eV, gain 100.0000 eV
+
+        Sample  Measurement                Outcome
+        core-1  XRF1@2021-02-01T06:08:00Z  summed using XRF1@2021-02-01T06:00:00Z
+        core-1  XRF1@2021-02-01T06:09:00Z  summed using XRF1@2021-02-01T06:00:00Z
+        core-1  XRF1@2021-02-01T06:56:00Z  summed using XRF1@2021-02-01T07:20:00Z
+        core-1  XRF1@2021-02-01T07:13:00Z  summed using XRF1@2021-02-01T07:20:00Z
+
+        Sample  Summed  Live s  Below  Inside  Above  Total
+        core-1       4  40.000      0   37606      0  37606
+
+        Sample  Window  keV      Counts  Per live s     +/-
+        core-1  Fe      6.2-6.6   28804    720.1000  4.2429
+
+        """,
+    }
+
+    for bad in ["0", "1000.1"] {
+      ran = run_command("jump.ore --max-drift {bad}")
+      expect (ran.exit_code, ran.stdout) == (2, "") and ran.stderr.contains("above 0")
+    }
+  })
+}
+
+test "a rejected reference doesn't hide a jump, but --max-age can" with scenarios {
+  with_files(() => {
+    write_file("shut.ore", file_of([
+      lab_reference(0, 21),
+      lab_run(:reference([2.1, 6.4]), 46, 0, []),
+      lab_reference(80, 18),
+      core(11, 63, [600, 4100, 4100, 600]),
+    ]))
+
+    expect run_command("shut.ore -w Fe=6.2:6.6") == CommandResult {
+      exit_code: 1,
+      stdout: """
+        Reference                  Verdict
+        XRF1@2021-02-01T06:00:00Z  accepted: offset -100.0 eV, gain 100.0000 eV
+        XRF1@2021-02-01T06:46:00Z  rejected: no clear peak near 2.1 keV
+        XRF1@2021-02-01T07:20:00Z  accepted: offset 200.0 eV, gain 100.0000 eV
+
+        Sample  Measurement                Outcome
+        core-1  XRF1@2021-02-01T06:11:00Z  set aside: the scale moved between XRF1@2021-02-01T06:00:00Z and XRF1@2021-02-01T07:20:00Z
+
+        Sample  Summed  Live s  Below  Inside  Above  Total
+
+        Sample  Window  keV  Counts  Per live s  +/-
+
+        """,
+    }
+
+    expect run_command("shut.ore --max-age 1h -w Fe=6.2:6.6") == CommandResult {
+      stdout: """
+        Reference                  Verdict
+        XRF1@2021-02-01T06:00:00Z  accepted: offset -100.0 eV, gain 100.0000 eV
+        XRF1@2021-02-01T06:46:00Z  rejected: no clear peak near 2.1 keV
+        XRF1@2021-02-01T07:20:00Z  accepted: offset 200.0 eV, gain 100.0000 eV
+
+        Sample  Measurement                Outcome
+        core-1  XRF1@2021-02-01T06:11:00Z  summed using XRF1@2021-02-01T06:00:00Z
+
+        Sample  Summed  Live s  Below  Inside  Above  Total
+        core-1       1  10.000      0    9400      0   9400
+
+        Sample  Window  keV      Counts  Per live s     +/-
+        core-1  Fe      6.2-6.6    9400    940.0000  9.6954
+
+        """,
+    }
   })
 }

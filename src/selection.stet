@@ -1,14 +1,15 @@
 // Decides which measurements may be summed, and on which corrected scale.
 import ./catalog { Catalog }
 import ./drift { Rejection, Tolerances }
-import ./energy { Energy, Scale }
+import ./energy { Energy, Scale, Width }
 import ./runs { Calibration, Run, RunId }
 
-// `max_age` is the most time that may lie between the starts of a measurement and its reference.
-pub data Policy { tolerances: Tolerances, max_age: Duration }
+// `max_age` is the most time that may lie between the starts of a measurement and its reference,
+// and `max_drift` is how far the scale may have moved in that time.
+pub data Policy { tolerances: Tolerances, max_age: Duration, max_drift: Width }
 
 pub type Verdict = accepted(Scale) | rejected(Rejection) | disputed
-pub data Reference { id: RunId, calibration: Calibration, verdict: Verdict }
+pub data Reference { id: RunId, calibration: Calibration, lines: List<Energy>, verdict: Verdict }
 
 pub type Decision = summed(reference: RunId, scale: Scale) | set_aside(Reason)
 
@@ -18,6 +19,7 @@ pub type Reason =
   | no_reference
   | distant_reference(RunId)
   | rejected_reference(RunId)
+  | scale_moved(earlier: RunId, later: RunId)
 
 // Whether this is the verdict on one of the catalog's references.
 spec fn Reference.is_from(self, gathered: Catalog, policy: Policy) -> Bool {
@@ -25,6 +27,7 @@ spec fn Reference.is_from(self, gathered: Catalog, policy: Policy) -> Bool {
   any run in entry.versions {
     run.subject is :reference(lines)
       and @calibration == run.calibration
+      and @lines == lines
       and @verdict == if entry.versions.size == 1 { judge(run, lines, policy) } else { :disputed }
   }
 }
@@ -75,7 +78,7 @@ pub fn judge_references(gathered: Catalog, policy: Policy) -> List<Reference> {
 
       :reference(lines) = run.subject else continue
       verdict: Verdict = if entry.is_disputed() { :disputed } else { judge(run, lines, policy) }
-      references.push(Reference { id, calibration: run.calibration, verdict })
+      references.push(Reference { id, calibration: run.calibration, lines, verdict })
     }
   }
 
@@ -108,6 +111,52 @@ spec fn is_nearer(first: RunId, second: RunId, run: Run) -> Bool {
   to_first.abs() < to_second.abs() or (to_first.abs() == to_second.abs() and to_first < to_second)
 }
 
+// Whether this is the run's nearest reference, and is accepted and within the time limit.
+spec fn Reference.is_usable(self, run: Run, references: [Reference], policy: Policy) -> Bool {
+  @could_serve(run)
+    and @verdict is :accepted(_)
+    and (@id.started - run.id.started).abs() <= policy.max_age
+    and every other in references {
+      not (other.could_serve(run) and is_nearer(other.id, @id, run))
+    }
+}
+
+// Whether this is an accepted reference within the time limit, on the run's other side from `used`.
+spec fn Reference.is_across(self, run: Run, used: RunId, policy: Policy) -> Bool {
+  (here, measured) = (@id.started, run.id.started)
+  @could_serve(run)
+    and @verdict is :accepted(_)
+    and (here - measured).abs() <= policy.max_age
+    and (used.started < measured < here or here < measured < used.started)
+}
+
+spec fn Reference.is_nearest_across(
+  self,
+  run: Run,
+  used: RunId,
+  references: [Reference],
+  policy: Policy,
+) -> Bool {
+  @is_across(run, used, policy) and every other in references {
+    not (other.is_across(run, used, policy) and is_nearer(other.id, @id, run))
+  }
+}
+
+// Whether the run's share of the movement from one reference to the other is over the limit. This
+// scale puts a line at channel `(line - offset) / gain`, and both sides are multiplied by that gain
+// and by the time between the references, so that nothing is rounded.
+spec fn Reference.drifts_too_far(self, other: Reference, run: Run, limit: Width) -> Bool {
+  :accepted(from) = @verdict else return false
+  :accepted(to) = other.verdict else return false
+  elapsed = (@id.started - run.id.started).abs().ms()
+  between = (@id.started - other.id.started).abs().ms()
+  any line in @lines {
+    placed = to.offset.units * from.gain.units + to.gain.units * (line.units - from.offset.units)
+    (placed - line.units * from.gain.units).abs() * elapsed
+      > limit.units * from.gain.units * between
+  }
+}
+
 pub fn decide(run: Run, references: [Reference], policy: Policy) -> Decision {
   // A measurement is summed only on the scale of an accepted reference that belongs to it.
   claim if result is :summed(id, scale) {
@@ -121,6 +170,17 @@ pub fn decide(run: Run, references: [Reference], policy: Policy) -> Decision {
   }
 
   claim if result is :summed(_, _) { 0 < run.live_ms <= run.real_ms }
+
+  // If there's an accepted reference on its other side, the drift toward the nearest such one is
+  // within the limit.
+  claim if result is :summed(id, scale) {
+    (every other in references { not other.is_across(run, id, policy) }) or any used in references {
+      used.id == id and used.verdict == :accepted(scale) and any other in references {
+        other.is_nearest_across(run, id, references, policy)
+          and not used.drifts_too_far(other, run, policy.max_drift)
+      }
+    }
+  }
 
   // No nearer reference is passed over, even a rejected one.
   claim if result is :summed(id, _) | :set_aside(:distant_reference(id) | :rejected_reference(id)) {
@@ -143,6 +203,14 @@ pub fn decide(run: Run, references: [Reference], policy: Policy) -> Decision {
       :rejected_reference(id) => any reference in references {
         reference.id == id and reference.could_serve(run) and reference.verdict is not :accepted(_)
       }
+      :scale_moved(earlier, later) => any used in references {
+        used.is_usable(run, references, policy) and any other in references {
+          other.is_nearest_across(run, used.id, references, policy)
+            and used.drifts_too_far(other, run, policy.max_drift)
+            and earlier.started < later.started
+            and ((earlier, later) == (used.id, other.id) or (earlier, later) == (other.id, used.id))
+        }
+      }
     }
   }
 
@@ -151,10 +219,16 @@ pub fn decide(run: Run, references: [Reference], policy: Policy) -> Decision {
   nearest = nearest_reference(run, references) else return :set_aside(:no_reference)
   if nearest.time_from(run) > policy.max_age { return :set_aside(:distant_reference(nearest.id)) }
 
-  match nearest.verdict {
-    :accepted(scale) => :summed(nearest.id, scale)
-    :rejected(_) | :disputed => :set_aside(:rejected_reference(nearest.id))
+  :accepted(scale) = nearest.verdict else return :set_aside(:rejected_reference(nearest.id))
+  across = nearest_across(run, nearest.id, references, policy)
+  if across is some(other) and other.verdict is :accepted(other_scale) {
+    (elapsed, between) = (nearest.time_from(run), (nearest.id.started - other.id.started).abs())
+    if drift.exceeds(policy.max_drift, nearest.lines, scale, other_scale, elapsed, between) {
+      return :set_aside(:scale_moved(min(nearest.id, other.id), max(nearest.id, other.id)))
+    }
   }
+
+  :summed(nearest.id, scale)
 }
 
 // Rejected references count too. One may mean that the scale has jumped, and then a good one from
@@ -164,15 +238,46 @@ fn nearest_reference(run: Run, references: [Reference]) -> read Reference? {
 
   var nearest: read Reference? = none
   for reference in references {
-    if reference.id.detector != run.id.detector or reference.calibration != run.calibration {
-      continue
-    }
-
     if nearest is some(best) and best.rank(run) <= reference.rank(run) { continue }
-    nearest = reference
+    if reference.matches(run) { nearest = reference }
   }
 
   nearest
+}
+
+// The nearest accepted reference within the time limit, on the run's other side from `used`.
+fn nearest_across(
+  run: Run,
+  used: RunId,
+  references: [Reference],
+  policy: Policy,
+) -> read Reference? {
+  claim match result {
+    some(found) => references.has(found) and found.is_nearest_across(run, used, references, policy)
+    none => every other in references { not other.is_across(run, used, policy) }
+  }
+
+  measured = run.id.started
+  if used.started == measured { return none }
+
+  (from, to) = if used.started < measured {
+    (measured, measured + policy.max_age)
+  } else {
+    (measured - policy.max_age, measured)
+  }
+
+  var nearest: read Reference? = none
+  for reference in references {
+    if not (from <= reference.id.started <= to) or reference.id.started == measured { continue }
+    if nearest is some(best) and best.rank(run) <= reference.rank(run) { continue }
+    if reference.matches(run) and reference.verdict is :accepted(_) { nearest = reference }
+  }
+
+  nearest
+}
+
+fn Reference.matches(self, run: Run) -> Bool {
+  @id.detector == run.id.detector and @calibration == run.calibration
 }
 
 // Of two references that are equally near, the earlier comes first.

@@ -64,6 +64,53 @@ test "a reference's live time isn't used" {
   expect decided([Run { ..reference_at(590), live_ms: each(0, 50_001) }]).uses_reference_at(590)
 }
 
+fn moved(earlier: Int, later: Int) -> Decision {
+  :set_aside(:scale_moved(id_at(earlier), id_at(later)))
+}
+
+test "the scale is compared with the nearest accepted reference on the other side" {
+  side = each(1, -1)
+  (used, near, far) = (600 - 50 * side, 600 + 100 * side, 600 + 150 * side)
+  expect decided([reference_at(used), reference_at(near, offset: 0.2), reference_at(far)])
+    == moved(min(used, near), max(used, near))
+  expect decided([reference_at(used), reference_at(near), reference_at(far, offset: 0.2)])
+    .uses_reference_at(used)
+  expect decided([reference_at(used), reference_at(used - side, offset: 0.2)])
+    .uses_reference_at(used)
+}
+
+test "the other side's rejected, disputed and unrelated references are passed over" {
+  between: List<Run> = each(
+    [blank_reference_at(660)],
+    [reference_at(660), reference_at(660, offset: 0.001)],
+    [Run { ..reference_at(660), id: RunId { ..id_at(660), detector: "X2" } }],
+    [
+      Run {
+        ..reference_at(660),
+        calibration: Calibration { ..fixtures.calibration, resolution: 0.2 },
+      },
+    ],
+  )
+
+  expect decided(between + [reference_at(550), reference_at(700, offset: 0.2)]) == moved(550, 700)
+}
+
+test "the other side's reference has to be within the time limit of the measurement" {
+  (used, at_limit, beyond) = each((400, 1080, 1081), (800, 120, 119))
+  expect decided([reference_at(used), reference_at(at_limit, offset: 0.2)])
+    == moved(min(used, at_limit), max(used, at_limit))
+  expect decided([reference_at(used), reference_at(beyond, offset: 0.2)]).uses_reference_at(used)
+}
+
+// A gain that's 1% higher moves 7 keV by 0.07 keV, and 15 keV by 0.15.
+test "the movement is taken at the lines of the reference that's used" {
+  stretched = Scale { offset: 0, gain: 0.0202 }
+  low_lines = run_of(:reference([2, 7]), 700, fixtures.counts_of_lines([2, 7], stretched))
+  expect decided([reference_at(550), low_lines]) == moved(550, 700)
+  expect decided([reference_at(550), low_lines], Run { ..measurement(), id: id_at(650) })
+    .uses_reference_at(700)
+}
+
 // How far a detector is from its calibration, in eV at 0 keV and in eV for each 20 keV.
 type Ev = Int where -100 <= it <= 100
 type Minutes = Int where 1 <= it <= 480

@@ -50,22 +50,43 @@ def record(run):
     if run.sample:
         return head + simulate.measurement(run.sample, run.minute, run.live_ms, run.counts)
 
-    offset, gain = run.scale or (0, 1)
-    lines = [offset + gain * (n + Fraction(1, 2)) for n in SPIKES]
-    return head + simulate.reference(lines, run.minute, run.live_ms, run.counts)
+    return head + simulate.reference(lines_of(run), run.minute, run.live_ms, run.counts)
 
 
-def scale_for(run, runs):
+def lines_of(reference):
+    offset, gain = reference.scale or (0, 1)
+    return [offset + gain * (n + Fraction(1, 2)) for n in SPIKES]
+
+
+def drift(run, used, other):
+    (offset, gain), (other_offset, other_gain) = used.scale, other.scale
+    places = {line: (line - offset) / gain for line in lines_of(used)}
+    movement = max(abs(other_offset + other_gain * place - line) for line, place in places.items())
+    return movement * abs(run.minute - used.minute) / abs(other.minute - used.minute)
+
+
+def scale_for(run, runs, max_drift):
     """Returns the scale on which a measurement is summed, or none if it's set aside."""
     def is_alone(one):
         return all(other == one for other in runs if other[:2] == one[:2])
+
+    def distance(other):
+        return abs(other.minute - run.minute), other.minute
+
+    def is_usable(other):
+        return other.scale and is_alone(other) and abs(other.minute - run.minute) <= 480
 
     references = [other for other in runs if not other.sample and other.detector == run.detector]
     if not (references and is_alone(run) and 0 < run.live_ms <= 60_000):
         return None
 
-    best = min(references, key=lambda other: (abs(other.minute - run.minute), other.minute))
-    return best.scale if is_alone(best) and abs(best.minute - run.minute) <= 480 else None
+    best = min(references, key=distance)
+    if not is_usable(best):
+        return None
+
+    across = [one for one in references if (one.minute < run.minute) != (best.minute < run.minute)]
+    other = min(filter(is_usable, across), key=distance, default=None)
+    return None if other and drift(run, best, other) > max_drift else best.scale
 
 
 def warning(summed, scales, edges, window):
@@ -82,9 +103,9 @@ def warning(summed, scales, edges, window):
     return parsed([words])[0] if short else []
 
 
-def model(runs, edges, windows):
+def model(runs, edges, windows, max_drift):
     """Returns the exit code, the CSV's rows, and the rows of the report's sums and rates."""
-    scales = {run: scale_for(run, runs) for run in runs if run.sample}
+    scales = {run: scale_for(run, runs, max_drift) for run in runs if run.sample}
     saved, sums, rates = [], [], []
     for sample in sorted({run.sample for run in scales if scales[run]}):
         summed = [run for run in scales if scales[run] and run.sample == sample]
@@ -136,6 +157,8 @@ def check_day(seed):
     tenths = [start + step * n / 10 for n in range(10 * len(edges) - 9)]
     windows = {name: sorted(rng.sample(tenths, 2)) for name in ["Zn", "Fe"]}
     options = f"--start {kev(start)} --step {kev(step)} --channels {len(edges) - 1}"
+    max_drift = Fraction(rng.randint(1, 200), 1000)
+    options += f" --max-drift {kev(max_drift)}"
     for name, (low, high) in windows.items():
         options += f" -w {name}={kev(low)}:{kev(high)}"
 
@@ -144,13 +167,13 @@ def check_day(seed):
     tables = [[row.split() for row in table.splitlines()[1:]] for table in report.split("\n\n")]
     _, outcomes, sums, rates = map(parsed, tables)
     rows = parsed(csv.reader(saved.splitlines()[1:]))
-    assert (code, rows, sums, rates) == model(runs, edges, windows), seed
+    assert (code, rows, sums, rates) == model(runs, edges, windows, max_drift), seed
 
     assert len(outcomes) == len({run[:3] for run in runs if run.sample}), seed
     called_summed = collections.Counter(row[0] for row in outcomes if row[2] == "summed")
     assert called_summed == {row[0]: row[1] for row in sums}, seed
-    return len(sums)
+    return collections.Counter(sums=len(sums), moved=report.count("the scale moved"))
 
 
-sums_checked = sum(check_day(seed) for seed in range(150))
-assert sums_checked > 150, sums_checked
+checked = sum(map(check_day, range(300)), collections.Counter())
+assert checked["sums"] > 300 and checked["moved"] > 20, checked
