@@ -429,3 +429,35 @@ test "a rejected reference doesn't hide a jump, but --max-age can" with scenario
     }
   })
 }
+
+test "coarse common channels don't spoil a rate" with scenarios {
+  with_files(() => {
+    write_file("coarse.ore", file_of([
+      lab_reference(0, 20),
+      core(8, 62, [601, 4100, 4100, 600, 0, 0, 0, 0, 30, 20]),
+      core(11, 62, [603, 4102, 4100, 602, 0, 0, 0, 0, 10, 40]),
+    ]))
+
+    windows = "-w Fe=6.2:6.6 -w Core=6.25:6.55 -w End=7:7.2 -w Past=7:7.3"
+    expect run_command("coarse.ore --step 1 --channels 10 {windows}") == CommandResult {
+      stdout: """
+        Reference                  Verdict
+        XRF1@2021-02-01T06:00:00Z  accepted: offset 0.0 eV, gain 100.0000 eV
+
+        Sample  Measurement                Outcome
+        core-1  XRF1@2021-02-01T06:08:00Z  summed using XRF1@2021-02-01T06:00:00Z
+        core-1  XRF1@2021-02-01T06:11:00Z  summed using XRF1@2021-02-01T06:00:00Z
+
+        Sample  Summed  Live s  Below  Inside  Above  Total
+        core-1       2  20.000      0   18908      0  18908
+
+        Sample  Window  keV        Counts  Per live s     +/-
+        core-1  Fe      6.2-6.6     18808    940.4000  6.8571
+        core-1  Core    6.25-6.55   17604    880.2000  6.6340
+        core-1  End     7-7.2         100      5.0000  0.5000
+        core-1  Past    7-7.3         100      5.0000  0.5000  may be too low: not covered by 2 of 2 measurements
+
+        """,
+    }
+  })
+}
