@@ -144,3 +144,30 @@ test "a rate is the true one, or else it's marked" (extents: Extents, a: HalfKev
   row = rate_table(combined, [window]).lines()[1]
   expect row.contains(" {2 * (a - b).abs()}.0000 ") != row.contains("may be too low")
 }
+
+type Thousandths = Int where 0 <= it <= 200
+type Spectra = List<[u32; 6]> where 1 <= it.size <= 3
+
+fn thousandths(n: Int) -> Kev { Kev.units(n * 1_000_000) }
+
+// The measurements' channels run from 0.1 to 0.22 keV, and the windows from 0.05 to 0.25.
+test "the common channels change neither a rate nor its mark" (
+  spectra: Spectra,
+  ends: [Thousandths; 2],
+  start: Thousandths,
+  step: Thousandths,
+) {
+  if ends[0] == ends[1] { return }
+
+  (low, high) = (50 + min(ends[0], ends[1]), 50 + max(ends[0], ends[1]))
+  window = Window { name: "W", low: thousandths(low), high: thousandths(high) }
+  held = List.filled_by(spectra.size, n => run_of(:sample("A"), n + 1, spectra[n]))
+  gathered = catalog_of(held + [reference_at(0, offset: 0.1)])
+  tables = [(0, 1), (start / 4, step + 1)].map(((offset, gain)) => {
+    scale = Scale { offset: thousandths(offset), gain: thousandths(gain) }
+    combined = combine.combine(gathered, fixtures.usual_policy, Grid { scale, channels: 250 })
+    rate_table(combined, [window])
+  })
+
+  expect tables[0] == tables[1]
+}

@@ -37,6 +37,11 @@ pub fn rate_in(window: Window, sum: Sum) -> Rate {
   claim result.live_ms == sum.members.values().sum(member => member.live_ms)
   claim result.counts <= sum.total
 
+  // Its counts come from each measurement's own channels, so the common ones can't change them.
+  claim result.counts == sum.members.values().sum(member => {
+    member.spectrum.nearest_below(window.high) - member.spectrum.nearest_below(window.low)
+  })
+
   // Its counts are the sum's counts below the window's top, less those below its bottom.
   claim result.counts
     == nearest_count_below(sum.grid.scale, sum.binned.channels, window.high)
@@ -73,6 +78,11 @@ pub fn count_falling_short(window: Window, sum: Sum) -> Int {
       member.span.low <= window.low and window.high <= member.span.high
     }
   }
+
+  // It counts just the measurements that miss part of the window, whatever the common channels are.
+  claim result == sum.members.values().count(member => {
+    window.low < member.span.low or member.span.high < window.high
+  })
 
   needed = window.widened_to_channels(sum.grid)
   sum.members.values().count(member => not member.span.covers(needed))
