@@ -17,8 +17,6 @@
   hold a count or less, the roundings lean the same way: 300 one-second runs gave a false spike of
   125 counts among channels of 68. Rounding once would mend that, but a sum would no longer be its
   measurements' whole counts added together.
-- **Should a window have to end at the edges of common channels?** It needn't, so coarse channels
-  spoil a rate with no warning. In the README, `--step 1` turns an iron rate of 905 into 366.
 - **Should a rate have its background taken off?** It doesn't: a rate is all the counts in a window.
 
 ## Rules that must always hold
@@ -26,7 +24,7 @@
    measurements in it, including those below and above its channels.
 2. Each measurement's counts end up at their corrected energy, as nearly as whole numbers allow.
 3. A rate is counts divided by the live time of just the measurements that were summed. If one
-   of them didn't cover the window, I'm told.
+   of them didn't cover the window, I'm told. My choice of common channels never changes a rate.
 4. A measurement without an acceptable reference, or whose drift is over the limit, is never summed,
    and I'm told why.
 5. No measurement enters a sum twice, however many files hold it.
@@ -46,10 +44,9 @@
 - Sample names are compared exactly, so `core-17` and `Core-17` are two samples.
 - A sample whose measurements were all set aside has no sum and no rates.
 - A count that's split evenly between two channels goes to the lower one.
-- A window that covers part of a common channel gets that part of its counts, rounded. A window that
-  reaches outside the common channels is refused.
-- A rate is marked "may be too low" unless each of its measurements covers the whole of every common
-  channel that the window takes counts from. The mark doesn't change the exit code.
+- A window that covers part of a measurement's channel gets that part of its counts. The counts
+  below each of its ends are rounded for each measurement, and a half goes up.
+- The mark "may be too low" changes no number and no exit code.
 - One unreadable or damaged file stops the whole run. So does having no measurements at all, or an
   `--exclude` that matches no run.
 - `--out` replaces any file but one that may be raw: its name ends in `.ore` (in either case), it

@@ -29,8 +29,8 @@ reaches past the energies that one of the sample's measurements covered.
 
 For each sample, sums.csv has a row for every channel, and rows called `below` and `above` for the
 counts outside them. `--start`, `--step` and `--channels` choose the channels, which are otherwise
-2,048 of 0.02 keV from 0. Rates are taken from these channels, so keep them much narrower than a
-peak.
+2,048 of 0.02 keV from 0. They never change a rate, which is taken from each measurement's own
+corrected channels, but a window has to lie inside them.
 
 | Exit code | Meaning |
 |-|-|
@@ -83,13 +83,13 @@ about results cover the runs of the program that give one.
 - Each channel of a sum is its measurements' moved channels added together, each on the scale of
   its own reference. So are its counts below and above. Each measurement is rounded by itself, so
   the roundings can add up.
-- A window's counts are the sum's counts below its top less those below its bottom, each to the
-  nearest count, taking counts to be spread evenly across each common channel. For a window of whole
-  channels, that's just those channels added up.
+- A window's counts are each summed measurement's counts below its top less those below its bottom,
+  each to the nearest count, added up. The common channels play no part in that. For a window of
+  whole common channels, it's the same as those channels added up.
 - A rate is those counts divided by the total live time of the summed measurements, to the nearest
   0.0001. Writing out its digits, and its `+/-`, are only tested.
-- If a measurement in a sum doesn't cover a window, the check behind "may be too low" finds that
-  out. Printing the mark, and leaving it off other rates, are only tested.
+- The check behind "may be too low" counts just the measurements in a sum that don't cover the
+  window. Printing the mark is only tested.
 
 **Which runs are used**
 - Every named file is read, and what's combined is just the runs that were decoded, less those

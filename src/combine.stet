@@ -1,6 +1,6 @@
 // Goes from a catalog of runs to a sum for each sample, and a record of what became of each run.
 import ./catalog { Catalog, Entry }
-import ./energy { Grid }
+import ./energy { Grid, Span }
 import ./runs { Name, Run, RunId }
 import ./selection { Decision, Policy, Reference, decide }
 import ./sums { Sum }
@@ -49,7 +49,7 @@ spec fn are_reported(held: [Run], outcomes: [Outcome]) -> Bool {
   }
 }
 
-pub fn combine(gathered: Catalog, policy: Policy, grid: Grid) -> Combined {
+pub fn combine(gathered: Catalog, policy: Policy, grid: Grid, windows: [Span] = []) -> Combined {
   // The references are the catalog's, and one is accepted only if it's undisputed and passes the
   // checks.
   claim if succeeds {
@@ -146,7 +146,7 @@ pub fn combine(gathered: Catalog, policy: Policy, grid: Grid) -> Combined {
     :sample(sample) = run.subject else continue
     decision = decide(run, references, policy)
     if decision is :summed(_, scale) {
-      by_sample.get_or_insert_by(sample, () => Sum(grid)).add(run, scale)
+      by_sample.get_or_insert_by(sample, () => Sum(grid, windows)).add(run, scale)
     }
 
     outcomes.push(Outcome { sample, id, copies: entry.copies, decision })

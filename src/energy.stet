@@ -22,7 +22,7 @@ pub fn Scale.edge(self, channel: Int) -> Kev {
 }
 
 // The energies from `low` up to `high`.
-pub data Span { low: Kev, high: Kev }
+pub data Span { low: Kev, high: Kev } where low <= high
 
 pub fn Span.covers(self, other: Span) -> Bool { @low <= other.low and other.high <= @high }
 

@@ -5,8 +5,11 @@ import ./runs { Run }
 // This covers the second and third channels of a measurement whose offset has drifted to 0.1 keV.
 const grid = Grid { scale: Scale { offset: 0.12, gain: 0.02 }, channels: 2 }
 
+const iron = Window { name: "Fe", low: 0.12, high: 0.16 }
+
 fn with_reference(held: [Run]) -> Combined {
-  combine.combine(catalog_of(held + [reference_at(0, offset: 0.1)]), fixtures.usual_policy, grid)
+  gathered = catalog_of(held + [reference_at(0, offset: 0.1)])
+  combine.combine(gathered, fixtures.usual_policy, grid, [iron.span()])
 }
 
 fn spectra_text(combined: Combined) -> Text {
@@ -43,7 +46,7 @@ test "the report accounts for every run" {
     run_of(:sample("B"), 600, [1]),
   ])
 
-  expect report(combined, [Window { name: "Fe", low: 0.12, high: 0.16 }]) == """
+  expect report(combined, [iron]) == """
     Reference                Verdict
     X1@1970-01-01T00:00:00Z  accepted: offset 100.0 eV, gain 20.0000 eV
     X1@1970-01-01T01:00:00Z  rejected: no clear peak near 5 keV
@@ -133,14 +136,15 @@ test "a rate is the true one, or else it's marked" (extents: Extents, a: HalfKev
   if a == b { return }
 
   step = each(1, 2, 8)
-  var sum = Sum(Grid { scale: Scale { offset: 0, gain: half_kevs(step) }, channels: 24 / step })
+  window = Window { name: "W", low: half_kevs(min(a, b)), high: half_kevs(max(a, b)) }
+  scale = Scale { offset: 0, gain: half_kevs(step) }
+  var sum = Sum(Grid { scale, channels: 24 / step }, [window.span()])
   for minute, (first, channels) in extents {
     run = run_of(:sample("A"), minute, List.filled(channels, u32(160)))
     sum.add(run, Scale { offset: half_kevs(2 * first), gain: 1 })
   }
 
   combined = Combined { references: [], outcomes: [], sums: Map.of_pairs([("A", sum)]) }
-  window = Window { name: "W", low: half_kevs(min(a, b)), high: half_kevs(max(a, b)) }
   row = rate_table(combined, [window]).lines()[1]
   expect row.contains(" {2 * (a - b).abs()}.0000 ") != row.contains("may be too low")
 }
@@ -165,8 +169,8 @@ test "the common channels change neither a rate nor its mark" (
   gathered = catalog_of(held + [reference_at(0, offset: 0.1)])
   tables = [(0, 1), (start / 4, step + 1)].map(((offset, gain)) => {
     scale = Scale { offset: thousandths(offset), gain: thousandths(gain) }
-    combined = combine.combine(gathered, fixtures.usual_policy, Grid { scale, channels: 250 })
-    rate_table(combined, [window])
+    common = Grid { scale, channels: 250 }
+    rate_table(combine.combine(gathered, fixtures.usual_policy, common, [window.span()]), [window])
   })
 
   expect tables[0] == tables[1]

@@ -1,7 +1,7 @@
 // Count rates in the energy windows that the chemist chooses.
 import ./energy { Energy, Grid, Kev, Span, kev_text }
 import ./runs { Name }
-import ./spectrum { Count, Spectrum, nearest_count_below }
+import ./spectrum { Count }
 import ./sums { Sum }
 
 pub data Window { name: Name, low: Energy, high: Energy } where low < high
@@ -22,16 +22,17 @@ pub Window is FromText {
   }
 }
 
-// Counts outside the grid have no known energy, so a window can't reach past it.
+pub fn Window.span(self) -> Span { Span { low: @low, high: @high } }
+
 pub fn Window.is_inside(self, grid: Grid) -> Bool {
   grid.scale.edge(0) <= @low and @high <= grid.scale.edge(grid.channels)
 }
 
 pub type Rate { pub readonly counts: Count, pub readonly live_ms: Int } where live_ms > 0
 
-// A channel that's partly in the window gives that part of its counts.
+// A measurement's channel that's partly in the window gives that part of its counts.
 pub fn rate_in(window: Window, sum: Sum) -> Rate {
-  require window.is_inside(sum.grid), sum.live_ms > 0
+  require sum.in_windows.has(window.span()), sum.live_ms > 0
 
   // A rate uses the live time of exactly the measurements that were summed.
   claim result.live_ms == sum.members.values().sum(member => member.live_ms)
@@ -42,11 +43,6 @@ pub fn rate_in(window: Window, sum: Sum) -> Rate {
     member.spectrum.nearest_below(window.high) - member.spectrum.nearest_below(window.low)
   })
 
-  // Its counts are the sum's counts below the window's top, less those below its bottom.
-  claim result.counts
-    == nearest_count_below(sum.grid.scale, sum.binned.channels, window.high)
-      - nearest_count_below(sum.grid.scale, sum.binned.channels, window.low)
-
   // A window of whole channels has just what the chemist gets by adding up those channels.
   claim every first in 0..sum.grid.channels {
     every end in first..=sum.grid.channels {
@@ -56,22 +52,12 @@ pub fn rate_in(window: Window, sum: Sum) -> Rate {
     }
   }
 
-  prove every n in 0..=sum.grid.channels {
-    nearest_count_below(sum.grid.scale, sum.binned.channels, sum.grid.scale.edge(n))
-      == sum.binned.channels[..n].sum()
-  } by {
-    spectrum.no_channel_is_split_at_an_edge(sum.grid.scale, sum.binned.channels, n)
-  }
-
-  counts = Spectrum(sum.grid.scale, sum.binned.channels).counts_between(window.low, window.high)
-  Rate { counts, live_ms: sum.live_ms }
+  Rate { counts: sum.in_windows[window.span()], live_ms: sum.live_ms }
 }
 
-// How many of a sum's measurements had no channels for some of the energies that this window's
-// counts are taken from. Their live time is in the rate all the same, so it may be too low.
+// How many of a sum's measurements had no channels for some of this window's energies. Their live
+// time is in the rate all the same, so it may be too low.
 pub fn count_falling_short(window: Window, sum: Sum) -> Int {
-  require window.is_inside(sum.grid)
-
   // It's 0 only if the window's energies were being counted for all of the rate's live time.
   claim if result == 0 {
     every _, member in sum.members {
@@ -84,16 +70,7 @@ pub fn count_falling_short(window: Window, sum: Sum) -> Int {
     window.low < member.span.low or member.span.high < window.high
   })
 
-  needed = window.widened_to_channels(sum.grid)
-  sum.members.values().count(member => not member.span.covers(needed))
-}
-
-fn Window.widened_to_channels(self, grid: Grid) -> Span {
-  require @is_inside(grid)
-
-  first = (@low.units - grid.scale.offset.units) / grid.scale.gain.units
-  end = (@high.units - grid.scale.offset.units).ceil_div(grid.scale.gain.units)
-  Span { low: grid.scale.edge(first), high: grid.scale.edge(end) }
+  sum.members.values().count(member => not member.span.covers(window.span()))
 }
 
 const places = 4

@@ -19,7 +19,7 @@ test "a window has to lie inside the grid" {
 }
 
 test "a rate is all the counts over all the live time, and not a mean of rates" {
-  var sum = Sum(grid)
+  var sum = Sum(grid, [between(2, 3).span()])
   sum.add(Run { ..run_of(:sample("A"), 1, [9, 100, 9]), live_ms: 1000 }, grid.scale)
   sum.add(Run { ..run_of(:sample("A"), 2, [9, 300, 9]), live_ms: 9000 }, grid.scale)
   rate = rate_in(between(2, 3), sum)
@@ -28,10 +28,17 @@ test "a rate is all the counts over all the live time, and not a mean of rates" 
 }
 
 test "windows that meet inside a channel share its counts" {
-  var sum = Sum(grid)
+  var sum = Sum(grid, [between(1, 2.5).span(), between(2.5, 4).span()])
   sum.add(run_of(:sample("A"), 1, [10, 101, 20]), grid.scale)
   expect rate_in(between(1, 2.5), sum).counts == 61
   expect rate_in(between(2.5, 4), sum).counts == 70
+}
+
+test "each measurement's counts in a window are rounded by themselves, with a half going up" {
+  (lower, upper) = (between(2, 2.5), between(2.5, 3))
+  var sum = Sum(grid, [lower.span(), upper.span(), lower.span()])
+  for minute in 0..4 { sum.add(run_of(:sample("A"), minute, [0, 1, 0]), grid.scale) }
+  expect (rate_in(lower, sum).counts, rate_in(upper, sum).counts) == (4, 0)
 }
 
 test "a rate is rounded once, however large or small it is" {
@@ -46,11 +53,11 @@ type Tenth = Int where 0 <= it <= 30
 test "a window agrees with counting tenths of channels" (tenths: [u32; 3], a: Tenth, b: Tenth) {
   if a == b { return }
 
-  var sum = Sum(grid)
-  for minute in 0..10 { sum.add(run_of(:sample("A"), minute, tenths), grid.scale) }
   (first, end) = (min(a, b), max(a, b))
   window = between(Kev.units((10 + first) * 100_000_000), Kev.units((10 + end) * 100_000_000))
-  var counted = 0
-  for tenth in first..end { counted += tenths[tenth / 10] }
-  expect rate_in(window, sum).counts == counted
+  var sum = Sum(grid, [window.span()])
+  for minute in 0..10 { sum.add(run_of(:sample("A"), minute, tenths), grid.scale) }
+  var below: List<Int> = [0]
+  for tenth in 0..30 { below.push(below[tenth] + tenths[tenth / 10]) }
+  expect rate_in(window, sum).counts == 10 * ((below[end] + 5) / 10 - (below[first] + 5) / 10)
 }

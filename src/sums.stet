@@ -17,10 +17,13 @@ pub spec fn Member.is_made_from(self, run: Run, scale: Scale) -> Bool {
 
 pub data TooManyCounts {}
 
+// `in_windows` has the counts in each window, which are taken while a measurement's own channels
+// are at hand.
 pub type Sum {
   pub readonly grid: Grid,
   pub readonly members: Map<RunId, Member>,
   pub readonly binned: Binned,
+  pub readonly in_windows: Map<Span, Count>,
   pub readonly total: Count = 0,
   pub readonly live_ms: Int = 0,
 }
@@ -40,9 +43,16 @@ pub type Sum {
     member.counts - member.spectrum.nearest_below(@grid.scale.edge(@grid.channels))
   })
 
-pub fn Sum.new(grid: Grid) -> Sum {
+  claim every window, count in @in_windows {
+    count == @members.values().sum(member => {
+      member.spectrum.nearest_below(window.high) - member.spectrum.nearest_below(window.low)
+    })
+  }
+
+pub fn Sum.new(grid: Grid, windows: [Span] = []) -> Sum {
   channels = List.filled(grid.channels, Count(0))
-  Sum { grid, members: Map(), binned: Binned { below: 0, channels, above: 0 } }
+  in_windows = Map.of(windows, window => (window, Count(0)))
+  Sum { grid, members: Map(), binned: Binned { below: 0, channels, above: 0 }, in_windows }
 }
 
 // Adds a measurement whose true energy scale is `scale`.
@@ -71,6 +81,10 @@ pub fn Sum.add(edit self, run: Run, scale: Scale) {
 
   @total = @total.checked_add(member.counts) else fail TooManyCounts {}
   @binned.add(corrected.rebin(@grid))
+  for window, edit count in @in_windows {
+    count += corrected.counts_between(window.low, window.high)
+  }
+
   @live_ms += member.live_ms
   @members[run.id] = member
 }

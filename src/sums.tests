@@ -34,6 +34,7 @@ test "a total that an Int can't hold is refused" {
     grid,
     members: Map.of_pairs([(fixtures.id_at(0), member)]),
     binned: Binned { below: 0, channels: [total, 0], above: 0 },
+    in_windows: Map(),
     total,
   }
 

@@ -31,6 +31,10 @@ def counts_below(counts, offset, gain, energy):
     return nearest(sum(count * min(max(reach - n, 0), 1) for n, count in enumerate(counts)))
 
 
+def summed_below(summed, scales, energy):
+    return sum(counts_below(run.counts, *scales[run], energy) for run in summed)
+
+
 def random_run(rng):
     place = rng.choice(["X1", "X2"]), 120 * rng.randrange(24)
     if rng.random() < 0.6:
@@ -89,13 +93,11 @@ def scale_for(run, runs, max_drift):
     return None if other and drift(run, best, other) > max_drift else best.scale
 
 
-def warning(summed, scales, edges, window):
-    """Returns the words after a rate, if some runs miss part of a channel in its window."""
-    used = [pair for pair in zip(edges, edges[1:]) if pair[0] < window[1] and window[0] < pair[1]]
-
+def warning(summed, scales, window):
+    """Returns the words after a rate, if some runs miss part of its window."""
     def covers(run):
         offset, gain = scales[run]
-        return all(offset <= low and high <= offset + gain * len(run.counts) for low, high in used)
+        return offset <= window[0] and window[1] <= offset + gain * len(run.counts)
 
     short = sum(not covers(run) for run in summed)
     noun = "measurement" if len(summed) == 1 else "measurements"
@@ -111,18 +113,18 @@ def model(runs, edges, windows, max_drift):
         summed = [run for run in scales if scales[run] and run.sample == sample]
         live = Fraction(sum(run.live_ms for run in summed), 1000)
         total = sum(sum(run.counts) for run in summed)
-        below = [sum(counts_below(run.counts, *scales[run], at) for run in summed) for at in edges]
+        below = [summed_below(summed, scales, at) for at in edges]
         channels = [high - low for low, high in zip(below, below[1:])]
         saved.append([sample, live, "below", "", edges[0], below[0]])
         saved += [[sample, live, n, *edges[n:n + 2], count] for n, count in enumerate(channels)]
         saved.append([sample, live, "above", edges[-1], "", total - below[-1]])
         sums.append([sample, len(summed), live, below[0], sum(channels), total - below[-1], total])
         for name, window in windows.items():
-            low, high = [counts_below(channels, edges[0], edges[1] - edges[0], at) for at in window]
+            low, high = [summed_below(summed, scales, at) for at in window]
             rate = Fraction(nearest((high - low) / live * 10_000), 10_000)
             noise = Fraction(f"{math.sqrt(high - low) * 1000 / int(live * 1000):.4f}")
             rates.append([sample, name, "-".join(map(kev, window)), high - low, rate, noise])
-            rates[-1] += warning(summed, scales, edges, window)
+            rates[-1] += warning(summed, scales, window)
 
     return 0 if all(scales.values()) else 1, saved, sums, rates
 
