@@ -293,20 +293,14 @@ test "a measurement is set aside if the scale jumped between its references" wit
 }
 
 // The laboratory's own cases follow. Each run has 72 channels, and starts some minutes after 06:00.
-fn lab_run(
-  take subject: Subject,
-  minute: Int,
-  first: Int,
-  peak: [u32],
-  live_ms: u32 = 10_000,
-) -> Run {
+fn lab_run(take subject: Subject, minute: Int, first: Int, peak: [u32]) -> Run {
   scale = Scale { offset: 0, gain: 0.100663296 }
   Run {
     id: RunId { detector: "XRF1", started: Moment.from_seconds(1_612_159_200 + 60 * minute) },
     subject,
     calibration: Calibration { scale, resolution: 0.201326592 },
     real_ms: 30_000,
-    live_ms,
+    live_ms: 10_000,
     counts: List.filled_by(72, channel => peak.get(channel - first) else 0),
   }
 }
@@ -456,6 +450,68 @@ test "coarse common channels don't spoil a rate" with scenarios {
         core-1  Core    6.25-6.55   17604    880.2000  6.6340
         core-1  End     7-7.2         100      5.0000  0.5000
         core-1  Past    7-7.3         100      5.0000  0.5000  may be too low: not covered by 2 of 2 measurements
+
+        """,
+    }
+  })
+}
+
+test "copies with different start times are set aside, until one is excluded" with scenarios {
+  with_files(() => {
+    write_file("twice.ore", file_of([
+      lab_reference(0, 20),
+      core(8, 63, [620, 380]),
+      core(56, 63, [620, 380]),
+      Run { ..core(11, 63, [620, 380]), live_ms: 20_000 },
+      lab_run(:sample("blank"), 22, 63, [620, 379]),
+      lab_run(:sample("blank"), 24, 63, [620, 379]),
+    ]))
+
+    expect run_command("twice.ore -w Fe=6.2:6.6") == CommandResult {
+      exit_code: 1,
+      stdout: """
+        Reference                  Verdict
+        XRF1@2021-02-01T06:00:00Z  accepted: offset 0.0 eV, gain 100.0000 eV
+
+        Sample  Measurement                Outcome
+        blank   XRF1@2021-02-01T06:22:00Z  summed using XRF1@2021-02-01T06:00:00Z
+        blank   XRF1@2021-02-01T06:24:00Z  summed using XRF1@2021-02-01T06:00:00Z
+        core-1  XRF1@2021-02-01T06:08:00Z  set aside: it has the same counts as XRF1@2021-02-01T06:56:00Z
+        core-1  XRF1@2021-02-01T06:11:00Z  summed using XRF1@2021-02-01T06:00:00Z
+        core-1  XRF1@2021-02-01T06:56:00Z  set aside: it has the same counts as XRF1@2021-02-01T06:08:00Z
+
+        Sample  Summed  Live s  Below  Inside  Above  Total
+        blank        2  20.000      0    1998      0   1998
+        core-1       1  20.000      0    1000      0   1000
+
+        Sample  Window  keV      Counts  Per live s     +/-
+        blank   Fe      6.2-6.6    1998     99.9000  2.2349
+        core-1  Fe      6.2-6.6    1000     50.0000  1.5811
+
+        """,
+    }
+
+    expect run_command("twice.ore -x XRF1@2021-02-01T06:56:00Z -w Fe=6.2:6.6") == CommandResult {
+      stdout: """
+        Excluded
+        XRF1@2021-02-01T06:56:00Z
+
+        Reference                  Verdict
+        XRF1@2021-02-01T06:00:00Z  accepted: offset 0.0 eV, gain 100.0000 eV
+
+        Sample  Measurement                Outcome
+        blank   XRF1@2021-02-01T06:22:00Z  summed using XRF1@2021-02-01T06:00:00Z
+        blank   XRF1@2021-02-01T06:24:00Z  summed using XRF1@2021-02-01T06:00:00Z
+        core-1  XRF1@2021-02-01T06:08:00Z  summed using XRF1@2021-02-01T06:00:00Z
+        core-1  XRF1@2021-02-01T06:11:00Z  summed using XRF1@2021-02-01T06:00:00Z
+
+        Sample  Summed  Live s  Below  Inside  Above  Total
+        blank        2  20.000      0    1998      0   1998
+        core-1       2  30.000      0    2000      0   2000
+
+        Sample  Window  keV      Counts  Per live s     +/-
+        blank   Fe      6.2-6.6    1998     99.9000  2.2349
+        core-1  Fe      6.2-6.6    2000     66.6667  1.4907
 
         """,
     }
