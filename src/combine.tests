@@ -1,6 +1,6 @@
-import ./energy { Kev, Scale }
+import ./energy { Kev, Scale, Width }
 import ./fixtures { blank_reference_at, catalog_of, counts_of_lines, id_at, reference_at, run_of }
-import ./runs { Run }
+import ./runs { Calibration, Run }
 import ./spectrum { Binned }
 
 const grid = Grid { scale: Scale { offset: 1, gain: 0.02 }, channels: 500 }
@@ -92,4 +92,34 @@ test "neither order nor repetition changes a sum" (records: List<(Slot, Kind)>) 
   expect backward.references == forward.references and backward.outcomes == forward.outcomes
   expect backward.stored() == forward.stored()
   expect combined(held + held).stored() == forward.stored()
+}
+
+// One of four things that a detector really counted, and a label that it was exported under.
+type Source = Int where 0 <= it <= 3
+data Export { source: Source, slot: Slot, is_on_x2: Bool, is_of_b: Bool, is_recalibrated: Bool }
+
+fn Export.labeled(self, take run: Run) -> Run {
+  resolution: Width = if @is_recalibrated { 0.18 } else { 0.16 }
+  Run {
+    ..run,
+    id: RunId { ..run.id, detector: if @is_on_x2 { "X2" } else { "X1" } },
+    calibration: Calibration { ..run.calibration, resolution },
+  }
+}
+
+// Each source's counts are in a channel of their own, so the sums show how often it went in.
+test "whatever its labels, a measurement enters the sums at most once" (exports: List<Export>) {
+  var held = List<Run>()
+  for export in exports {
+    counts = List.filled_by(504, n => u32(if n == 100 * (export.source + 1) { 1000 } else { 0 }))
+    sample: Name = if export.is_of_b { "B" } else { "A" }
+    held.push(export.labeled(run_of(:sample(sample), 2 + export.slot, counts)))
+    held.push(export.labeled(reference_at(if export.is_recalibrated { 1 } else { 0 })))
+  }
+
+  all_sums = combined(held).sums.values()
+  for source in 0..4 {
+    channel = 100 * (source + 1) - 50
+    expect all_sums.sum(sum => sum.binned.channels[channel - 1..channel + 2].sum()) <= 1000
+  }
 }
