@@ -11,8 +11,6 @@
 - **What if a measurement doesn't cover a window?** The rate is given and marked. It could be left
   out, change the exit code, or use only the measurements that do cover it. The CSV has no mark, and
   gives the whole live time even for channels that some measurements didn't reach.
-- **Is a copy with another start time the same measurement?** It's taken for a new one and summed
-  again, even if its counts are identical or the two overlap in time. Both could be set aside.
 - **Should counts be rounded for each measurement, or once for a sum?** For each. Where channels
   hold a count or less, the roundings lean the same way: 300 one-second runs gave a false spike of
   125 counts among channels of 68. Rounding once would mend that, but a sum would no longer be its
@@ -27,13 +25,18 @@
    of them didn't cover the window, I'm told. My choice of common channels never changes a rate.
 4. A measurement without an acceptable reference, or whose drift is over the limit, is never summed,
    and I'm told why.
-5. No measurement enters a sum twice, however many files hold it.
+5. No measurement enters a sum twice, however many files hold it, and even with another label.
+   Under another label, it's known by its counts and times, if it holds 1,000 counts or more.
 6. The order in which I name the files doesn't change a result.
 7. A damaged file never gives a result, and my raw files are never overwritten.
 
 ## Other rules
 - A run is identified by its detector and start time. Identical copies count once. If copies differ
   in any way, a measurement is set aside and a reference is rejected.
+- A measurement that matches any version of a run whose copies differ has the same counts as that
+  run. One that matches a reference, or has more channels than the other, even empty ones, doesn't.
+- If several reasons apply, the first of these is given: its copies differ, its live time, its
+  nearest reference, the same counts, and a moved scale.
 - A measurement whose live time is zero, or above its real time, is set aside. A reference's live
   time isn't used.
 - Where a channel is as wide as a peak, a peak that's split about evenly between two channels isn't

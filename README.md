@@ -45,7 +45,12 @@ A measurement uses the reference nearest in time that has its detector and calib
 aside if there's none within `--max-age` (8h), or that one is rejected. `--exclude DETECTOR@TIME`
 leaves out a run that you know to be spoiled, so that the next nearest reference can serve.
 
-A measurement is also set aside if the scale moved around it. Its reference is compared with the
+Two measurements with different detectors or start times are copies if they have the same real time,
+live time and counts, channel for channel, and hold at least 1,000 counts each. Fainter copies go
+unnoticed. Nothing shows which label is right, so all the copies are set aside, and you choose one
+by excluding the others. One that's set aside for another reason still counts as a copy.
+
+Last, a measurement is set aside if the scale moved around it. Its reference is compared with the
 nearest accepted one on its other side in time, if one with its detector and calibration is within
 `--max-age` of the measurement:
 - The *movement* is the most that the other's scale puts any of the first one's known lines from
@@ -98,10 +103,12 @@ about results cover the runs of the program that give one.
   copies agree, and the peaks that were found and the scale that was fitted pass the first three
   checks above. The fourth, finding the peaks, fitting the scale, and that a good reference passes
   are only tested.
-- A measurement is summed if and only if its copies agree, its live time is possible, and the
-  nearest reference with its detector and calibration is accepted and within the time limit.
-- A sum holds all its sample's accepted measurements, each once, and no others. A measurement is
-  known by its detector and start time, so a copy with either changed counts as another.
+- A measurement is summed if and only if the records with its detector and start time agree, its
+  live time is possible, the nearest reference with its detector and calibration is accepted and
+  within the time limit, it has no copy under another label, and its drift is within the limit. The
+  drift is that of the fitted scales.
+- A sum holds all its sample's accepted measurements, each once, and no others. None of them has the
+  counts and times of another measurement, unless it holds fewer than 1,000 counts.
 - Every measurement has an outcome, and one that's set aside has a reason that's true. Those whose
   outcome is "summed" are just the ones in the sums.
 - The words for an outcome begin with "summed" or "set aside", and those for a verdict with

@@ -1,5 +1,6 @@
 // Goes from a catalog of runs to a sum for each sample, and a record of what became of each run.
 import ./catalog { Catalog, Entry }
+import ./copies { Labels, are_copies, first_copy }
 import ./energy { Grid, Span }
 import ./runs { Name, Run, RunId }
 import ./selection { Decision, Policy, Reference, decide }
@@ -11,10 +12,19 @@ pub data Outcome { sample: Name, id: RunId, copies: Size, decision: Decision }
 pub data Combined { references: List<Reference>, outcomes: List<Outcome>, sums: Map<Name, Sum> }
 
 // The entry's sample, if it's a measurement that may be summed.
-spec fn accepted_sample(entry: Entry, references: List<Reference>, policy: Policy) -> Name? {
+spec fn accepted_sample(
+  entry: Entry,
+  gathered: Catalog,
+  references: List<Reference>,
+  policy: Policy,
+) -> Name? {
   [run] = entry.versions else return none
   :sample(sample) = run.subject else return none
-  if decide(run, references, policy) is :summed(_, _) { sample } else { none }
+  if decide(run, first_copy(run, gathered), references, policy) is :summed(_, _) {
+    sample
+  } else {
+    none
+  }
 }
 
 spec fn is_summed(by_sample: Map<Name, Sum>, sample: Name, id: RunId) -> Bool {
@@ -33,7 +43,7 @@ spec fn Outcome.is_from(
     run.subject == :sample(@sample)
       and @decision
         == if entry.versions.size == 1 {
-          decide(run, references, policy)
+          decide(run, first_copy(run, gathered), references, policy)
         } else {
           :set_aside(:disputed)
         }
@@ -72,7 +82,7 @@ pub fn combine(gathered: Catalog, policy: Policy, grid: Grid, windows: [Span] = 
         gathered.entries.get(id) is some(entry)
           and entry.versions is [run]
           and run.subject == :sample(sample)
-          and decide(run, result.references, policy) is :summed(_, scale)
+          and decide(run, first_copy(run, gathered), result.references, policy) is :summed(_, scale)
           and member.is_made_from(run, scale)
       }
     }
@@ -82,10 +92,21 @@ pub fn combine(gathered: Catalog, policy: Policy, grid: Grid, windows: [Span] = 
     every _, sum in result.sums { sum.grid == grid }
   }
 
+  // Nothing that's in a sum is also in the catalog under another label.
+  claim if succeeds {
+    every _, sum in result.sums {
+      every run: Run {
+        if gathered.holds(run) and sum.members.has(run.id) {
+          every other: Run { not (gathered.holds(other) and are_copies(run, other)) }
+        }
+      }
+    }
+  }
+
   // No accepted measurement is left out.
   claim if succeeds {
     every id, entry in gathered.entries {
-      if accepted_sample(entry, result.references, policy) is some(sample) {
+      if accepted_sample(entry, gathered, result.references, policy) is some(sample) {
         is_summed(result.sums, sample, id)
       }
     }
@@ -116,6 +137,7 @@ pub fn combine(gathered: Catalog, policy: Policy, grid: Grid, windows: [Span] = 
   }
 
   references = selection.judge_references(gathered, policy)
+  labels = Labels(gathered)
   var outcomes = List<Outcome>(), by_sample = Map<Name, Sum>()
   for id, entry in gathered.entries {
     // No run that's still to come is in a sum, and every accepted one before it is.
@@ -124,7 +146,7 @@ pub fn combine(gathered: Catalog, policy: Policy, grid: Grid, windows: [Span] = 
     }
 
     invariant every done, earlier in gathered.entries {
-      if accepted_sample(earlier, references, policy) is some(name) {
+      if accepted_sample(earlier, gathered, references, policy) is some(name) {
         _rest.has(done) or is_summed(by_sample, name, done)
       }
     }
@@ -144,7 +166,7 @@ pub fn combine(gathered: Catalog, policy: Policy, grid: Grid, windows: [Span] = 
     }
 
     :sample(sample) = run.subject else continue
-    decision = decide(run, references, policy)
+    decision = decide(run, labels.first_other(run), references, policy)
     if decision is :summed(_, scale) {
       by_sample.get_or_insert_by(sample, () => Sum(grid, windows)).add(run, scale)
     }

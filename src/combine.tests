@@ -27,6 +27,12 @@ test "a disputed measurement is set aside under each of its sample names" {
   expect found.outcomes.all(outcome => outcome.decision == :set_aside(:disputed))
 }
 
+test "a copy counts even if it's set aside for another reason" {
+  (near, far) = (run_of(:sample("A"), 1, [1000]), run_of(:sample("A"), 600, [1000]))
+  expect combined([reference_at(0), near, far]).outcomes.map(outcome => outcome.decision)
+    == [:set_aside(:same_counts(far.id)), :set_aside(:distant_reference(id_at(0)))]
+}
+
 // With so few start times, generated runs are often copies of each other, or in conflict.
 type Slot = Int where 0 <= it <= 11
 type Kind = good_reference | bad_reference | first_sample | second_sample

@@ -81,6 +81,7 @@ fn reason_text(reason: Reason) -> Text {
     :no_reference => "no reference has its detector and calibration"
     :distant_reference(id) => "nearest reference {id} is too far off in time"
     :rejected_reference(id) => "nearest reference {id} was rejected"
+    :same_counts(id) => "it has the same counts as {id}"
     :scale_moved(earlier, later) => "the scale moved between {earlier} and {later}"
   }
 }

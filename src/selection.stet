@@ -19,6 +19,7 @@ pub type Reason =
   | no_reference
   | distant_reference(RunId)
   | rejected_reference(RunId)
+  | same_counts(RunId)
   | scale_moved(earlier: RunId, later: RunId)
 
 // Whether this is the verdict on one of the catalog's references.
@@ -157,7 +158,8 @@ spec fn Reference.drifts_too_far(self, other: Reference, run: Run, limit: Width)
   }
 }
 
-pub fn decide(run: Run, references: [Reference], policy: Policy) -> Decision {
+// `first_copy` is the first of the other measurements that have this one's counts.
+pub fn decide(run: Run, first_copy: RunId?, references: [Reference], policy: Policy) -> Decision {
   // A measurement is summed only on the scale of an accepted reference that belongs to it.
   claim if result is :summed(id, scale) {
     any reference in references {
@@ -169,7 +171,7 @@ pub fn decide(run: Run, references: [Reference], policy: Policy) -> Decision {
     }
   }
 
-  claim if result is :summed(_, _) { 0 < run.live_ms <= run.real_ms }
+  claim if result is :summed(_, _) { 0 < run.live_ms <= run.real_ms and first_copy is none }
 
   // If there's an accepted reference on its other side, the drift toward the nearest such one is
   // within the limit.
@@ -203,6 +205,7 @@ pub fn decide(run: Run, references: [Reference], policy: Policy) -> Decision {
       :rejected_reference(id) => any reference in references {
         reference.id == id and reference.could_serve(run) and reference.verdict is not :accepted(_)
       }
+      :same_counts(id) => first_copy == id
       :scale_moved(earlier, later) => any used in references {
         used.is_usable(run, references, policy) and any other in references {
           other.is_nearest_across(run, used.id, references, policy)
@@ -214,12 +217,23 @@ pub fn decide(run: Run, references: [Reference], policy: Policy) -> Decision {
     }
   }
 
+  // The same counts come after the reasons about live time and the reference, and a moved scale
+  // last.
+  claim if result is :set_aside(:same_counts(_) | :scale_moved(_, _)) {
+    0 < run.live_ms <= run.real_ms
+      and any used in references { used.is_usable(run, references, policy) }
+  }
+
+  claim if result is :set_aside(:scale_moved(_, _)) { first_copy is none }
+
   if run.live_ms == 0 or run.live_ms > run.real_ms { return :set_aside(:bad_live_time) }
 
   nearest = nearest_reference(run, references) else return :set_aside(:no_reference)
   if nearest.time_from(run) > policy.max_age { return :set_aside(:distant_reference(nearest.id)) }
 
   :accepted(scale) = nearest.verdict else return :set_aside(:rejected_reference(nearest.id))
+  if first_copy is some(id) { return :set_aside(:same_counts(id)) }
+
   across = nearest_across(run, nearest.id, references, policy)
   if across is some(other) and other.verdict is :accepted(other_scale) {
     (elapsed, between) = (nearest.time_from(run), (nearest.id.started - other.id.started).abs())

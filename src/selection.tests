@@ -3,8 +3,8 @@ import ./fixtures { blank_reference_at, catalog_of, id_at, reference_at, run_of,
 
 fn measurement() -> Run { run_of(:sample("A"), 600, [1]) }
 
-fn decided(others: [Run], run: Run = measurement()) -> Decision {
-  decide(run, judge_references(catalog_of(others), usual_policy), usual_policy)
+fn decided(others: [Run], run: Run = measurement(), first_copy: RunId? = none) -> Decision {
+  decide(run, first_copy, judge_references(catalog_of(others), usual_policy), usual_policy)
 }
 
 fn Decision.uses_reference_at(self, minute: Int) -> Bool {
@@ -109,6 +109,18 @@ test "the movement is taken at the lines of the reference that's used" {
   expect decided([reference_at(550), low_lines]) == moved(550, 700)
   expect decided([reference_at(550), low_lines], Run { ..measurement(), id: id_at(650) })
     .uses_reference_at(700)
+}
+
+test "the same counts come after the other reasons, but before a moved scale" {
+  (references, live_ms, reason): (List<Run>, u32, Reason) = each(
+    ([reference_at(590)], 0, :bad_live_time),
+    ([], 1, :no_reference),
+    ([reference_at(0)], 1, :distant_reference(id_at(0))),
+    ([blank_reference_at(590)], 1, :rejected_reference(id_at(590))),
+    ([reference_at(590), reference_at(610, offset: 0.2)], 1, :same_counts(id_at(5))),
+  )
+
+  expect decided(references, Run { ..measurement(), live_ms }, id_at(5)) == :set_aside(reason)
 }
 
 // How far a detector is from its calibration, in eV at 0 keV and in eV for each 20 keV.

@@ -9,23 +9,29 @@ sys.path.insert(0, os.path.join(os.path.dirname(__file__), "..", "examples"))
 from simulate import calibration, measurement, reference, save
 
 
-def check(file, channels, gain, measurements):
+def check(file, channels, gain, measurements, are_copies=False):
     spikes = [0] * channels
     spikes[2] = spikes[channels - 3] = 2**32 - 1
     lines = [2 * gain + 0.07, (channels - 3) * gain + 0.09]
-    full = [2**32 - 1] * channels
+    full, total = [2**32 - 1] * channels, 0
     records = [calibration("XRF1", 0, gain, gain)]
     for n in range(measurements):
         if n % 20 == 0:
             records.append(reference(lines, 2 * n, 1, spikes))
+        if not are_copies:
+            full[0] = 2**32 - 1 - n
+            total += sum(full)
         records.append(measurement(f"S{n % 3}", 2 * n + 1, 1, full))
 
     save(file, records)
     arguments = f"{file} -o sums.csv --start 1 --step {gain / 2} --channels {channels}".split()
-    subprocess.run([os.environ["PROGRAM"], *arguments], stdout=subprocess.DEVNULL, check=True)
+    ran = subprocess.run([os.environ["PROGRAM"], *arguments], capture_output=True, timeout=30)
+    assert ran.returncode == (1 if are_copies else 0), ran.stderr
+    assert ran.stdout.count(b"the same counts") == (measurements if are_copies else 0)
     saved = sum(int(row["counts"]) for row in csv.DictReader(open("sums.csv")))
-    assert saved == measurements * sum(full), saved
+    assert saved == total, saved
 
 
 check("wide.ore", channels=65_536, gain=0.001, measurements=300)
 check("many.ore", channels=128, gain=0.25, measurements=100_000)
+check("copies.ore", channels=128, gain=0.25, measurements=100_000, are_copies=True)

@@ -69,6 +69,15 @@ def drift(run, used, other):
     return movement * abs(run.minute - used.minute) / abs(other.minute - used.minute)
 
 
+def copies_of(run, runs):
+    """Every run here has the same real time."""
+    return [
+        other for other in runs
+        if other.sample and other[:2] != run[:2] and sum(other.counts) >= 1000
+        and (other.live_ms, other.counts) == (run.live_ms, run.counts)
+    ]
+
+
 def scale_for(run, runs, max_drift):
     """Returns the scale on which a measurement is summed, or none if it's set aside."""
     def is_alone(one):
@@ -85,7 +94,7 @@ def scale_for(run, runs, max_drift):
         return None
 
     best = min(references, key=distance)
-    if not is_usable(best):
+    if not is_usable(best) or copies_of(run, runs):
         return None
 
     across = [one for one in references if (one.minute < run.minute) != (best.minute < run.minute)]
@@ -148,6 +157,9 @@ def check_day(seed):
     rng = random.Random(seed)
     runs = [random_run(rng) for _ in range(rng.randint(1, 30))]
     runs.append(Run("X1", 60, "A", 60_000, (1, 2, 3), None))
+    for run in rng.choices(runs, k=rng.randrange(3)):
+        runs.append(run._replace(detector=rng.choice(["X1", "X2"]), minute=120 * rng.randrange(24)))
+
     dealt = runs + rng.choices(runs, k=3)
     rng.shuffle(dealt)
     files = [f"{n}.ore" for n in range(3)]
@@ -174,8 +186,9 @@ def check_day(seed):
     assert len(outcomes) == len({run[:3] for run in runs if run.sample}), seed
     called_summed = collections.Counter(row[0] for row in outcomes if row[2] == "summed")
     assert called_summed == {row[0]: row[1] for row in sums}, seed
-    return collections.Counter(sums=len(sums), moved=report.count("the scale moved"))
+    moved, copies = report.count("the scale moved"), report.count("the same counts")
+    return collections.Counter(sums=len(sums), moved=moved, copies=copies)
 
 
 checked = sum(map(check_day, range(300)), collections.Counter())
-assert checked["sums"] > 300 and checked["moved"] > 20, checked
+assert checked["sums"] > 300 and checked["moved"] > 20 and checked["copies"] > 20, checked
