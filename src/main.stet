@@ -201,13 +201,9 @@ fn run(options: Options) -> Status {
     }
   }
 
-  spans = options.windows.map(window => window.span())
-  combined = combine.combine(
-    gathered,
-    options.policy(),
-    options.grid(),
-    spans,
-  ) catch TooManyCounts(_) {
+  windows = options.windows.map(window => window.span())
+  (policy, grid) = (options.policy(), options.grid())
+  combined = combine.combine(gathered, policy, grid, windows) catch TooManyCounts(_) {
     fail bad_input("a sample has more than {Int.max_value()} counts")
   }
 

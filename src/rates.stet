@@ -52,6 +52,16 @@ pub fn rate_in(window: Window, sum: Sum) -> Rate {
     }
   }
 
+  prove every first in 0..sum.grid.channels {
+    every end in first..=sum.grid.channels {
+      if window.low == sum.grid.scale.edge(first) and window.high == sum.grid.scale.edge(end) {
+        sum.in_windows[window.span()] == sum.binned.channels[first..end].sum()
+      }
+    }
+  } by {
+    sums.channels_add_up(sum, first, end)
+  }
+
   Rate { counts: sum.in_windows[window.span()], live_ms: sum.live_ms }
 }
 

@@ -237,7 +237,9 @@ pub fn decide(run: Run, first_copy: RunId?, references: [Reference], policy: Pol
   across = nearest_across(run, nearest.id, references, policy)
   if across is some(other) and other.verdict is :accepted(other_scale) {
     (elapsed, between) = (nearest.time_from(run), (nearest.id.started - other.id.started).abs())
-    if drift.exceeds(policy.max_drift, nearest.lines, scale, other_scale, elapsed, between) {
+    is_over = drift.exceeds(policy.max_drift, nearest.lines, scale, other_scale, elapsed, between)
+    prove is_over == nearest.drifts_too_far(other, run, policy.max_drift)
+    if is_over {
       return :set_aside(:scale_moved(min(nearest.id, other.id), max(nearest.id, other.id)))
     }
   }
@@ -249,6 +251,11 @@ pub fn decide(run: Run, first_copy: RunId?, references: [Reference], policy: Pol
 // further away would give a wrong correction.
 fn nearest_reference(run: Run, references: [Reference]) -> read Reference? {
   claim if result is some(found) { references.has(found) and found.could_serve(run) }
+  claim every other in references {
+    if other.could_serve(run) {
+      result is some(found) and not is_nearer(other.id, found.id, run)
+    }
+  }
 
   var nearest: read Reference? = none
   for reference in references {

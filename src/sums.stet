@@ -43,6 +43,7 @@ pub type Sum {
     member.counts - member.spectrum.nearest_below(@grid.scale.edge(@grid.channels))
   })
 
+  claim every _, count in @in_windows { count <= @total }
   claim every window, count in @in_windows {
     count == @members.values().sum(member => {
       member.spectrum.nearest_below(window.high) - member.spectrum.nearest_below(window.low)
@@ -87,4 +88,15 @@ pub fn Sum.add(edit self, run: Run, scale: Scale) {
 
   @live_ms += member.live_ms
   @members[run.id] = member
+}
+
+// The members' counts between two of the grid's edges are the channels between those edges.
+pub proof fn channels_add_up(sum: Sum, first: Int, end: Int) {
+  require 0 <= first <= end <= sum.grid.channels
+  claim sum.binned.channels[first..end].sum() == sum.members.values().sum(member => {
+    member.spectrum.nearest_below(sum.grid.scale.edge(end))
+      - member.spectrum.nearest_below(sum.grid.scale.edge(first))
+  })
+
+  if first < end { channels_add_up(sum, first, end - 1) }
 }
