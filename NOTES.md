@@ -1,20 +1,9 @@
 # Notes
 
 ## Open questions
-- **Which reference belongs to a measurement?** SPEC.md doesn't say. It's the one nearest in time,
-  from the same detector and with the same calibration. If that one is rejected, the measurement is
-  set aside even when a good one is further away, since the rejection may mean that the scale jumped.
-- **What makes a reference acceptable?** SPEC.md gives no numbers, so a chemist should confirm the
-  ones in README.md. Two lines are enough, but then nothing shows that an unlisted line has merged
-  with one of them. One 0.2 keV away put the gain 1.8% off, and halved a rate at 17.5 keV. Asking
-  for three lines would help, but would rule out sources such as iron-55.
-- **What if a measurement doesn't cover a window?** The rate is given and marked. It could be left
-  out, change the exit code, or use only the measurements that do cover it. The CSV has no mark, and
-  gives the whole live time even for channels that some measurements didn't reach.
-- **Should counts be rounded for each measurement, or once for a sum?** For each. Where channels
-  hold a count or less, the roundings lean the same way: 300 one-second runs gave a false spike of
-  125 counts among channels of 68. Rounding once would mend that, but a sum would no longer be its
-  measurements' whole counts added together.
+- **Should a reference with the same counts as another be rejected?** Only measurements are compared.
+  A reference that's exported again with another start time serves at both times, so it can give a
+  stale scale, or hide a movement. `--exclude` leaves out the wrong one.
 - **Should a rate have its background taken off?** It doesn't: a rate is all the counts in a window.
 
 ## Rules that must always hold
@@ -43,6 +32,9 @@
   found, so its reference is rejected.
 - The time between runs is taken between their starts. Of two references that are equally near, the
   earlier is used. A reference may be in any of the files.
+- If the nearest reference is rejected, a measurement is set aside even when a good one is further
+  away, since the rejection may mean that the scale jumped. On the other side, a rejected one is
+  passed over.
 - A drift is worked out exactly from the fitted scales, and not from the report's rounded figures.
 - Sample names are compared exactly, so `core-17` and `Core-17` are two samples.
 - A sample whose measurements were all set aside has no sum and no rates.

@@ -20,9 +20,9 @@ The report says what became of each reference and measurement, and ends:
 
     Sample   Window  keV        Counts  Per live s     +/-
     core-17  Fe      6.2-6.6     84168    905.0323  3.1195
-    core-17  Cu      7.85-8.25   23425    251.8817  1.6457
+    core-17  Cu      7.85-8.25   23443    252.0753  1.6464
     core-18  Fe      6.2-6.6     37578    404.0645  2.0844
-    core-18  Cu      7.85-8.25     420      4.5161  0.2204
+    core-18  Cu      7.85-8.25     421      4.5269  0.2206
 
 `+/-` is one standard deviation of counting noise. A rate is marked "may be too low" if its window
 reaches past the energies that one of the sample's measurements covered.
@@ -31,6 +31,10 @@ For each sample, sums.csv has a row for every channel, and rows called `below` a
 counts outside them. `--start`, `--step` and `--channels` choose the channels, which are otherwise
 2,048 of 0.02 keV from 0. They never change a rate, which is taken from each measurement's own
 corrected channels, but a window has to lie inside them.
+
+The CSV doesn't mark channels that some measurements didn't reach, and gives the whole live time for
+them too. Each measurement is rounded to whole counts by itself, so very many faint runs can make
+false spikes that are one channel wide.
 
 | Exit code | Meaning |
 |-|-|
@@ -59,7 +63,7 @@ nearest accepted one on its other side in time, if one with its detector and cal
   between the two references. It may be at most `--max-drift` (0.03 keV).
 
 The files can't say when a scale moved, so a jump close in time to a reference can still pass. So
-can any jump, if there's no reference on the other side.
+can any jump, if there's no such reference on the other side.
 
 A reference is accepted if:
 - it lists at least two known lines;
@@ -111,6 +115,8 @@ about results cover the runs of the program that give one.
   counts and times of another measurement, unless it holds fewer than 1,000 counts.
 - Every measurement has an outcome, and one that's set aside has a reason that's true. Those whose
   outcome is "summed" are just the ones in the sums.
+- "The same counts" names the first of the other copies, and is given only if no earlier reason
+  applies. "The scale moved" names the two references in order, and is given only if no other does.
 - The words for an outcome begin with "summed" or "set aside", and those for a verdict with
   "accepted" or "rejected", to match. The rest of the report's text is only tested.
 - Once the results are written, the exit code is 0 if every outcome is "summed", and otherwise 1.
