@@ -1,10 +1,7 @@
 # Notes
 
 ## Open questions
-- **Should a reference with the same counts as another be rejected?** Only measurements are compared.
-  A reference that's exported again with another start time serves at both times, so it can give a
-  stale scale, or hide a movement. `--exclude` leaves out the wrong one.
-- **Should a rate have its background taken off?** It doesn't: a rate is all the counts in a window.
+None.
 
 ## Rules that must always hold
 1. No count is lost or invented. A sum holds, in whole numbers, exactly the counts of the
@@ -18,6 +15,10 @@
    Under another label, it's known by its counts and times, if it holds 1,000 counts or more.
 6. The order in which I name the files doesn't change a result.
 7. A damaged file never gives a result, and my raw files are never overwritten.
+8. With two bands, a straight background, however high or steep, is wholly taken off, apart from
+   rounding and split channels.
+9. A net rate never takes counts or live time from a measurement that missed any energy it needs.
+10. Nothing is called detected unless its net is above its limit.
 
 ## Other rules
 - A run is identified by its detector and start time. Identical copies count once. If copies differ
@@ -42,6 +43,11 @@
 - A window that covers part of a measurement's channel gets that part of its counts. The counts
   below each of its ends are rounded for each measurement, and a half goes up.
 - The mark "may be too low" changes no number and no exit code.
+- Windows may have the same name, unless a band or an overlap uses it. A window, a band or an overlap
+  that's given twice counts as two, even if they're identical.
+- A band may overlap another window, or that window's bands.
+- FACTOR is read as an energy is, by its value, so `1e-3` and `0.1000000` are accepted.
+- A net rate's `+/-` and limit are rounded from their exact values, and a half goes up.
 - One unreadable or damaged file stops the whole run. So does having no measurements at all, or an
   `--exclude` that matches no run.
 - `--out` replaces any file but one that may be raw: its name ends in `.ore` (in either case), it
