@@ -59,7 +59,13 @@ spec fn are_reported(held: [Run], outcomes: [Outcome]) -> Bool {
   }
 }
 
-pub fn combine(gathered: Catalog, policy: Policy, grid: Grid, windows: [Span] = []) -> Combined {
+pub fn combine(
+  gathered: Catalog,
+  policy: Policy,
+  grid: Grid,
+  windows: [Span] = [],
+  tallied: [List<Span>] = [],
+) -> Combined {
   // The references are the catalog's, and one is accepted only if it's undisputed and passes the
   // checks.
   claim if succeeds {
@@ -168,7 +174,7 @@ pub fn combine(gathered: Catalog, policy: Policy, grid: Grid, windows: [Span] = 
     :sample(sample) = run.subject else continue
     decision = decide(run, labels.first_other(run), references, policy)
     if decision is :summed(_, scale) {
-      by_sample.get_or_insert_by(sample, () => Sum(grid, windows)).add(run, scale)
+      by_sample.get_or_insert_by(sample, () => Sum(grid, windows, tallied)).add(run, scale)
     }
 
     outcomes.push(Outcome { sample, id, copies: entry.copies, decision })

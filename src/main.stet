@@ -160,7 +160,7 @@ fn read_catalog(files: [cli.File]) -> Catalog {
 
 fn run(options: Options) -> Status {
   // The chemist's limits and channels are used just as they were given.
-  claim before combine.combine(_, policy, grid, _) {
+  claim before combine.combine(_, policy, grid, _, _) {
     policy.max_age == options.max_age
       and policy.max_drift == options.max_drift
       and policy.tolerances.max_shift == options.max_shift
@@ -171,7 +171,7 @@ fn run(options: Options) -> Status {
   }
 
   // What's combined is all that was read, less the runs that the chemist excluded.
-  claim before combine.combine(kept, _, _, _) {
+  claim before combine.combine(kept, _, _, _, _) {
     any read_catalog(files) returned all {
       identical(files, options.files[..]) and every held: Run {
         kept.holds(held) == (all.holds(held) and not options.excluded.has(held.id))
@@ -181,7 +181,7 @@ fn run(options: Options) -> Status {
 
   // The exit code says that all was summed only if it was.
   claim if succeeds {
-    any combine.combine(_, _, _, _) returned found {
+    any combine.combine(_, _, _, _, _) returned found {
       is_complete = found.outcomes.all(outcome => outcome.decision is :summed(_, _))
       result.code == if is_complete { 0 } else { 1 }
     }

@@ -15,15 +15,29 @@ pub spec fn Member.is_made_from(self, run: Run, scale: Scale) -> Bool {
     and @spectrum.counts == run.counts.map(count => Count(count))
 }
 
+pub fn Member.covers_all(self, spans: [Span]) -> Bool { spans.all(span => @span.covers(span)) }
+
+// The counts in each of several spans, from just the measurements that cover them all.
+pub data Tally { used: Int = 0, live_ms: Int = 0, counts: Map<Span, Count> }
+
+fn Tally.new(spans: [Span]) -> Tally { Tally { counts: Map.of(spans, span => (span, Count(0))) } }
+
+fn Tally.add(edit self, corrected: Spectrum, live_ms: u32) {
+  @used += 1
+  @live_ms += live_ms
+  for span, edit count in @counts { count += corrected.counts_between(span.low, span.high) }
+}
+
 pub data TooManyCounts {}
 
-// `in_windows` has the counts in each window, which are taken while a measurement's own channels
-// are at hand.
+// `in_windows` has the counts in each window, and `tallies` those for each net rate. They're taken
+// while a measurement's own channels are at hand.
 pub type Sum {
   pub readonly grid: Grid,
   pub readonly members: Map<RunId, Member>,
   pub readonly binned: Binned,
   pub readonly in_windows: Map<Span, Count>,
+  pub readonly tallies: Map<List<Span>, Tally>,
   pub readonly total: Count = 0,
   pub readonly live_ms: Int = 0,
 }
@@ -50,10 +64,11 @@ pub type Sum {
     })
   }
 
-pub fn Sum.new(grid: Grid, windows: [Span] = []) -> Sum {
+pub fn Sum.new(grid: Grid, windows: [Span] = [], tallied: [List<Span>] = []) -> Sum {
   channels = List.filled(grid.channels, Count(0))
   in_windows = Map.of(windows, window => (window, Count(0)))
-  Sum { grid, members: Map(), binned: Binned { below: 0, channels, above: 0 }, in_windows }
+  tallies = Map.of(tallied, spans => (spans, Tally(spans)))
+  Sum { grid, members: Map(), binned: Binned { below: 0, channels, above: 0 }, in_windows, tallies }
 }
 
 // Adds a measurement whose true energy scale is `scale`.
@@ -84,6 +99,10 @@ pub fn Sum.add(edit self, run: Run, scale: Scale) {
   @binned.add(corrected.rebin(@grid))
   for window, edit count in @in_windows {
     count += corrected.counts_between(window.low, window.high)
+  }
+
+  for spans, edit tally in @tallies {
+    if member.covers_all(spans) { tally.add(corrected, member.live_ms) }
   }
 
   @live_ms += member.live_ms

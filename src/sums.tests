@@ -1,3 +1,4 @@
+import ./energy { Kev }
 import ./fixtures { run_of }
 
 const grid = Grid { scale: Scale { offset: 0, gain: 1 }, channels: 2 }
@@ -8,6 +9,20 @@ test "measurements are added on their own scales, with their live times" {
   sum.add(Run { ..run_of(:sample("A"), 2, [10, 20, 40]), live_ms: 5 }, grid.scale)
   expect sum.binned == Binned { below: 1, channels: [12, 24], above: 40 }
   expect (sum.total, sum.live_ms, sum.members.size) == (77, 40_005, 2)
+}
+
+test "a tally takes nothing from a measurement that misses any of its spans" {
+  (lower, upper) = (Span { low: 0, high: 1 }, Span { low: 1.5, high: 3 })
+  var sum = Sum(grid, tallied: [[lower, upper], [lower], [lower, upper, lower]])
+  sum.add(Run { ..run_of(:sample("A"), 1, [1, 2, 4]), live_ms: 1 }, grid.scale)
+  for (minute, offset) in [(2, Kev(0.000000001)), (3, Kev(-0.000000001))] {
+    sum.add(run_of(:sample("A"), minute, [10, 20, 40]), Scale { offset, gain: 1 })
+  }
+
+  both = Tally { used: 1, live_ms: 1, counts: Map.of_pairs([(lower, 1), (upper, 5)]) }
+  expect sum.tallies[[lower, upper]] == both and sum.tallies[[lower, upper, lower]] == both
+  expect sum.tallies[[lower]]
+    == Tally { used: 2, live_ms: 40_001, counts: Map.of_pairs([(lower, 11)]) }
 }
 
 test "a sum outgrows the 32 bits of a file's counts and times" {
@@ -35,6 +50,7 @@ test "a total that an Int can't hold is refused" {
     members: Map.of_pairs([(fixtures.id_at(0), member)]),
     binned: Binned { below: 0, channels: [total, 0], above: 0 },
     in_windows: Map(),
+    tallies: Map(),
     total,
   }
 
