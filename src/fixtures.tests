@@ -4,6 +4,7 @@ import random
 import ./catalog { Catalog }
 import ./drift { Tolerances }
 import ./energy { Kev, Scale }
+import ./rates { Window }
 import ./runs { Calibration, Run, RunId, Subject }
 import ./selection { Policy }
 
@@ -98,4 +99,9 @@ pub fn reference_at(minute: Int, offset: Kev = 0) -> Run {
 
 pub fn blank_reference_at(minute: Int) -> Run {
   run_of(:reference([5, 15]), minute, counts_of_lines([]))
+}
+
+// Reads windows or bands, with spaces between them.
+pub fn windows_of(text: Str) -> List<Window> {
+  text.words().map(word => Window.read(word) else panic("it's a window"))
 }
