@@ -2,6 +2,7 @@
 import cli
 import io
 import system
+import ./backgrounds { BadCorrection }
 import ./catalog { Catalog }
 import ./combine { Combined }
 import ./drift { Tolerances }
@@ -26,6 +27,7 @@ data Options {
   files: Files,                   // the .ore files to combine
   out: cli.File?,                 // save the summed spectra in this CSV file
   windows: List<Window>,          // report a rate between two energies in keV, as in Fe=6.2:6.6
+  bands: List<Window>,            // give a window a band that's free of lines, as in Fe=5.8:6
   start: Energy = 0,              // where the common channels begin
   step: Width = 0.02,             // the width of a common channel
   channels: ChannelCount = 2048,  // how many common channels there are
@@ -43,6 +45,7 @@ Options is cli.Cli {
   files as "FILE"
   out as "-o --out FILE"
   windows as "-w --window WINDOW"
+  bands as "-b --background BAND"
   start as "--start KEV"
   step as "--step KEV"
   max_shift as "--max-shift KEV"
@@ -72,10 +75,10 @@ data Failure { status: Status, message: Text }
 fn bad_input(take message: Text) -> Failure { Failure { status: :bad_input, message } }
 fn output_failed(take message: Text) -> Failure { Failure { status: :output_failed, message } }
 
-fn check_windows(windows: [Window], grid: Grid) {
+fn check_inside(kind: Str, windows: [Window], grid: Grid) {
   outside = windows.first_where(window => not window.is_inside(grid)) else return
   range = "{kev_text(grid.scale.edge(0))} to {kev_text(grid.scale.edge(grid.channels))} keV"
-  fail bad_input("the window {outside} isn't inside the common channels, which cover {range}")
+  fail bad_input("the {kind} {outside} isn't inside the common channels, which cover {range}")
 }
 
 // How much of an existing output is looked at for signs of a raw file.
@@ -187,7 +190,12 @@ fn run(options: Options) -> Status {
     }
   }
 
-  check_windows(options.windows, options.grid())
+  check_inside("window", options.windows, options.grid())
+  check_inside("band", options.bands, options.grid())
+  corrections = backgrounds.with_bands(options.windows, options.bands) catch BadCorrection(bad) {
+    fail bad_input(bad.message)
+  }
+
   var gathered = read_catalog(options.files)
   excluded = Set.of(options.excluded).keys()
   spec all_read = gathered
@@ -202,8 +210,9 @@ fn run(options: Options) -> Status {
   }
 
   windows = options.windows.map(window => window.span())
+  tallied = corrections.map(correction => correction.spans())
   (policy, grid) = (options.policy(), options.grid())
-  combined = combine.combine(gathered, policy, grid, windows) catch TooManyCounts(_) {
+  combined = combine.combine(gathered, policy, grid, windows, tallied) catch TooManyCounts(_) {
     fail bad_input("a sample has more than {Int.max_value()} counts")
   }
 
@@ -215,7 +224,8 @@ fn run(options: Options) -> Status {
     }
   }
 
-  io.with_stdout(add => add(output.report(combined, options.windows, excluded))) catch e {
+  report = output.report(combined, options.windows, excluded, corrections)
+  io.with_stdout(add => add(report)) catch e {
     fail output_failed("the report is incomplete: {e.unquoted()}")
   }
 

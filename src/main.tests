@@ -4,7 +4,7 @@ import server/scenarios {
 }
 import ./energy { Kev }
 import ./fixtures { blank_reference_at, counts_of_lines, file_of, id_at, reference_at, run_of }
-import ./runs { Calibration, Run, Subject }
+import ./runs { Calibration, Name, Run, Subject }
 
 // Two common channels, which match the second and third of a corrected measurement.
 const small_grid = "--start 0.12 --channels 2"
@@ -515,5 +515,226 @@ test "copies with different start times are set aside, until one is excluded" wi
 
         """,
     }
+  })
+}
+
+// A level background, with more counts in some channels.
+fn ore(sample: Name, minute: Int, level: u32, lines: [(Int, u32)], live_ms: u32 = 10_000) -> Run {
+  var counts = List.filled(72, level)
+  for (channel, extra) in lines { counts[channel] += extra }
+  Run { ..lab_run(:sample(sample), minute, 0, counts), live_ms }
+}
+
+fn flat_file() -> List<u8> {
+  file_of([
+    lab_reference(0, 20),
+    ore("blank", 1, 100, []),
+    ore("heavy", 8, 100, [(63, 256), (64, 256)]),
+    ore("light", 9, 20, [(63, 256), (64, 256)]),
+    ore("light", 11, 40, [(63, 512), (64, 512)], live_ms: 20_000),
+  ])
+}
+
+test "a net rate is the same in a light matrix and a heavy one" with scenarios {
+  with_files(() => {
+    write_file("flat.ore", flat_file())
+    expect run_command("flat.ore -w Fe=6.2:6.6 -b Fe=5.8:6 -b Fe=6.8:7") == CommandResult {
+      stdout: """
+        Reference                  Verdict
+        XRF1@2021-02-01T06:00:00Z  accepted: offset 0.0 eV, gain 100.0000 eV
+
+        Sample  Measurement                Outcome
+        blank   XRF1@2021-02-01T06:01:00Z  summed using XRF1@2021-02-01T06:00:00Z
+        heavy   XRF1@2021-02-01T06:08:00Z  summed using XRF1@2021-02-01T06:00:00Z
+        light   XRF1@2021-02-01T06:09:00Z  summed using XRF1@2021-02-01T06:00:00Z
+        light   XRF1@2021-02-01T06:11:00Z  summed using XRF1@2021-02-01T06:00:00Z
+
+        Sample  Summed  Live s  Below  Inside  Above  Total
+        blank        1  10.000      0    7200      0   7200
+        heavy        1  10.000      0    7712      0   7712
+        light        2  30.000      0    5856      0   5856
+
+        Sample  Window  keV      Counts  Per live s     +/-
+        blank   Fe      6.2-6.6     400     40.0000  2.0000
+        heavy   Fe      6.2-6.6     912     91.2000  3.0199
+        light   Fe      6.2-6.6    1776     59.2000  1.4048
+
+        Sample  Window  Used  Live s  Background  Overlap      Net     +/-   Limit
+        blank   Fe         1  10.000     40.0000   0.0000   0.0000  2.8284  8.9472  not detected
+        heavy   Fe         1  10.000     40.0000   0.0000  51.2000  3.6222  8.9472  detected
+        light   Fe         2  30.000      8.0000   0.0000  51.2000  1.4967  2.3460  detected
+
+        """,
+    }
+  })
+}
+
+test "two bands follow a sloping background, and one doesn't" with scenarios {
+  slope = List.filled_by(72, channel => u32(120 - channel))
+  var with_lines = copy slope
+  for (channel, extra) in [(45, 256), (63, 512), (64, 256)] { with_lines[channel] += u32(extra) }
+  with_files(() => {
+    write_file("slope.ore", file_of([
+      lab_reference(0, 20),
+      lab_run(:sample("bare"), 1, 0, slope),
+      Run { ..lab_run(:sample("ore"), 8, 0, with_lines), live_ms: 30_000 },
+    ]))
+
+    command = "slope.ore --background Fe=6.6:7.2 --step 1 --channels 10"
+      + " -w Ti=4.3:4.7 -w All=1:7 -w Fe=6.2:6.6 -b Fe=5:5.2 -b Ti=3.85:4.15"
+    expect run_command(command) == CommandResult {
+      stdout: """
+        Reference                  Verdict
+        XRF1@2021-02-01T06:00:00Z  accepted: offset 0.0 eV, gain 100.0000 eV
+
+        Sample  Measurement                Outcome
+        bare    XRF1@2021-02-01T06:01:00Z  summed using XRF1@2021-02-01T06:00:00Z
+        ore     XRF1@2021-02-01T06:08:00Z  summed using XRF1@2021-02-01T06:00:00Z
+
+        Sample  Summed  Live s  Below  Inside  Above  Total
+        bare         1  10.000      0    6084      0   6084
+        ore          1  30.000      0    7108      0   7108
+
+        Sample  Window  keV      Counts  Per live s     +/-
+        bare    Ti      4.3-4.7     302     30.2000  1.7378
+        bare    All     1-7        4830    483.0000  6.9498
+        bare    Fe      6.2-6.6     226     22.6000  1.5033
+        ore     Ti      4.3-4.7     558     18.6000  0.7874
+        ore     All     1-7        5854    195.1333  2.5504
+        ore     Fe      6.2-6.6     994     33.1333  1.0509
+
+        Sample  Window  Used  Live s  Background  Overlap      Net     +/-   Limit
+        bare    Ti         1  10.000     32.2667   0.0000  -2.0667  2.7060  8.6939  not detected
+        bare    Fe         1  10.000     22.6000   0.0000   0.0000  1.8454  6.0043  not detected
+        ore     Ti         1  30.000     10.7556   0.0000   7.8444  1.0479  2.8980  detected
+        ore     Fe         1  30.000      7.5333   0.0000  25.6000  1.1098  2.0014  detected
+
+        """,
+    }
+  })
+}
+
+fn cut_short(run: Run) -> Run { Run { ..run, counts: run.counts[..68] } }
+
+fn short_file() -> List<u8> {
+  file_of([
+    lab_reference(0, 20),
+    ore("a", 1, 20, [(54, 512), (63, 256)]),
+    cut_short(ore("a", 8, 50, [(54, 1024), (63, 256)], live_ms: 20_000)),
+    ore("a", 22, 90, [(63, 256)]),
+    cut_short(ore("b", 9, 30, [(63, 256)])),
+    lab_reference(72, 19),
+  ])
+}
+
+test "a net rate leaves out a measurement that misses a band" with scenarios {
+  with_files(() => {
+    write_file("short.ore", short_file())
+    expect run_command("short.ore -w Fe=6.2:6.6 -b Fe=5.8:6 -b Fe=6.8:7") == CommandResult {
+      exit_code: 1,
+      stdout: """
+        Reference                  Verdict
+        XRF1@2021-02-01T06:00:00Z  accepted: offset 0.0 eV, gain 100.0000 eV
+        XRF1@2021-02-01T07:12:00Z  accepted: offset 100.0 eV, gain 100.0000 eV
+
+        Sample  Measurement                Outcome
+        a       XRF1@2021-02-01T06:01:00Z  summed using XRF1@2021-02-01T06:00:00Z
+        a       XRF1@2021-02-01T06:08:00Z  summed using XRF1@2021-02-01T06:00:00Z
+        a       XRF1@2021-02-01T06:22:00Z  set aside: the scale moved between XRF1@2021-02-01T06:00:00Z and XRF1@2021-02-01T07:12:00Z
+        b       XRF1@2021-02-01T06:09:00Z  summed using XRF1@2021-02-01T06:00:00Z
+
+        Sample  Summed  Live s  Below  Inside  Above  Total
+        a            2  30.000      0    6888      0   6888
+        b            1  10.000      0    2296      0   2296
+
+        Sample  Window  keV      Counts  Per live s     +/-
+        a       Fe      6.2-6.6     792     26.4000  0.9381
+        b       Fe      6.2-6.6     376     37.6000  1.9391
+
+        Sample  Window  Used  Live s  Background  Overlap      Net     +/-   Limit
+        a       Fe         1  10.000      8.0000   0.0000  25.6000  2.0396  4.2713  detected
+        b       Fe         0   0.000           -        -        -       -       -  not covered
+
+        """,
+    }
+  })
+}
+
+test "a net that's just at its limit isn't detected" with scenarios {
+  with_files(() => {
+    write_file("edge.ore", file_of([
+      lab_reference(0, 20),
+      ore("a", 1, 0, [(63, 9)]),
+      ore("b", 8, 0, [(63, 10)]),
+      ore("c", 9, 0, [(59, 20), (63, 44)]),
+      ore("d", 11, 0, [(59, 20), (63, 45)]),
+      ore("e", 22, 0, [(59, 56), (63, 16)]),
+      ore("f", 24, 0, [(59, 56), (63, 22)]),
+    ]))
+
+    expect run_command("edge.ore -w Fe=6.2:6.6 -b Fe=5.8:6.2") == CommandResult {
+      stdout: """
+        Reference                  Verdict
+        XRF1@2021-02-01T06:00:00Z  accepted: offset 0.0 eV, gain 100.0000 eV
+
+        Sample  Measurement                Outcome
+        a       XRF1@2021-02-01T06:01:00Z  summed using XRF1@2021-02-01T06:00:00Z
+        b       XRF1@2021-02-01T06:08:00Z  summed using XRF1@2021-02-01T06:00:00Z
+        c       XRF1@2021-02-01T06:09:00Z  summed using XRF1@2021-02-01T06:00:00Z
+        d       XRF1@2021-02-01T06:11:00Z  summed using XRF1@2021-02-01T06:00:00Z
+        e       XRF1@2021-02-01T06:22:00Z  summed using XRF1@2021-02-01T06:00:00Z
+        f       XRF1@2021-02-01T06:24:00Z  summed using XRF1@2021-02-01T06:00:00Z
+
+        Sample  Summed  Live s  Below  Inside  Above  Total
+        a            1  10.000      0       9      0      9
+        b            1  10.000      0      10      0     10
+        c            1  10.000      0      64      0     64
+        d            1  10.000      0      65      0     65
+        e            1  10.000      0      72      0     72
+        f            1  10.000      0      78      0     78
+
+        Sample  Window  keV      Counts  Per live s     +/-
+        a       Fe      6.2-6.6       9      0.9000  0.3000
+        b       Fe      6.2-6.6      10      1.0000  0.3162
+        c       Fe      6.2-6.6      44      4.4000  0.6633
+        d       Fe      6.2-6.6      45      4.5000  0.6708
+        e       Fe      6.2-6.6      16      1.6000  0.4000
+        f       Fe      6.2-6.6      22      2.2000  0.4690
+
+        Sample  Window  Used  Live s  Background  Overlap      Net     +/-   Limit
+        a       Fe         1  10.000      0.0000   0.0000   0.9000  0.3000  0.9000  not detected
+        b       Fe         1  10.000      0.0000   0.0000   1.0000  0.3162  0.9000  detected
+        c       Fe         1  10.000      2.0000   0.0000   2.4000  0.8000  2.4000  not detected
+        d       Fe         1  10.000      2.0000   0.0000   2.5000  0.8062  2.4000  detected
+        e       Fe         1  10.000      5.6000   0.0000  -4.0000  0.8485  3.6566  too much taken off
+        f       Fe         1  10.000      5.6000   0.0000  -3.4000  0.8832  3.6566  not detected
+
+        """,
+    }
+  })
+}
+
+test "bad bands are refused, and nothing is saved" with scenarios {
+  with_files(() => {
+    write_file("flat.ore", flat_file())
+    command = "flat.ore -o sums.csv -w Fe=6.2:6.6"
+    expect run_command("{command} -b Fe=5:5.2 -b Fe=5.8:6")
+      == refusal("the window Fe=6.2:6.6 may have one band on each side, and none that overlaps it")
+    expect run_command("{command} -b Cu=5:6")
+      == refusal("Cu must name exactly one window, but names 0")
+    expect run_command("{command} -b Fe=40:41")
+      == refusal("the band Fe=40:41 isn't inside the common channels, which cover 0 to 40.96 keV")
+    expect run_command("{command} -b Fe=6:5").exit_code == 2
+    expect read_file("sums.csv") is none
+  })
+}
+
+test "the net rates' table has its header even if no sample has a sum" with scenarios {
+  with_files(() => {
+    ran = run_command("a.ore -w Fe=6:7 -b Fe=5:6")
+    expect ran.exit_code == 1
+    expect ran.stdout.ends_with(
+      "\n\nSample  Window  Used  Live s  Background  Overlap  Net  +/-  Limit\n"
+    )
   })
 }

@@ -1,12 +1,14 @@
 // The summed spectra as CSV, and the report that the chemist reads.
 import csv
 import unicode { Align }
+import ./backgrounds { Banded }
 import ./combine { Combined, Outcome }
 import ./energy { Kev, kev_text }
+import ./net_rates { NetCounts, net_counts }
 import ./rates { Window, count_falling_short, rate_in }
 import ./runs { RunId }
 import ./selection { Reason, Reference }
-import ./sums { Sum }
+import ./sums { Sum, Tally }
 
 pub fn write_spectra<E>(combined: Combined, add: fn([u8]) fails E) {
   var writer = csv.Writer.for_people(',', line_ending: :lf)
@@ -27,13 +29,19 @@ pub fn write_spectra<E>(combined: Combined, add: fn([u8]) fails E) {
   }
 }
 
-pub fn report(combined: Combined, windows: [Window], excluded: [RunId] = []) -> Text {
+pub fn report(
+  combined: Combined,
+  windows: [Window],
+  excluded: [RunId] = [],
+  corrections: [Banded] = [],
+) -> Text {
   var tables: List<Text> = [reference_table(combined), outcome_table(combined), sum_table(combined)]
   if not excluded.is_empty() {
     tables.insert(0, laid_out(["Excluded"], excluded.map(id => cells(["{id}"]))))
   }
 
   if not windows.is_empty() { tables.push(rate_table(combined, windows)) }
+  if not corrections.is_empty() { tables.push(net_table(combined, corrections)) }
   tables.join("\n")
 }
 
@@ -126,6 +134,31 @@ fn warning_cells(window: Window, sum: Sum) -> List<Text> {
 
   summed = sum.members.size.with_noun("measurement", "measurements")
   ["may be too low: not covered by {short} of {summed}"]
+}
+
+fn net_table(combined: Combined, corrections: [Banded]) -> Text {
+  rows = combined.samples().flat_map(sample => corrections.map(correction => {
+    tally = combined.sums[sample].tallies[correction.spans()]
+    cells([sample, correction.window.name, "{tally.used}", seconds_text(tally.live_ms)])
+      + net_cells(correction, tally)
+  }))
+
+  figures = cells(["Background", "Overlap", "Net", "+/-", "Limit"])
+  laid_out(cells(["Sample", "Window", "Used", "Live s"]) + figures, rows, numbers: 7)
+}
+
+fn net_cells(correction: Banded, tally: Tally) -> List<Text> {
+  if tally.used == 0 { return ["-", "-", "-", "-", "-", "not covered"] }
+
+  NetCounts { background, overlap, net } = net_counts(correction, tally)
+  [
+    background.per_second_text(tally.live_ms),
+    overlap.per_second_text(tally.live_ms),
+    net.per_second_text(tally.live_ms),
+    net.uncertainty_text(tally.live_ms),
+    net.limit_text(tally.live_ms),
+    net.verdict().description,
+  ]
 }
 
 fn cells(take row: List<Text>) -> List<Text> { row }
