@@ -7,6 +7,7 @@ import ./catalog { Catalog }
 import ./combine { Combined }
 import ./drift { Tolerances }
 import ./energy { ChannelCount, Energy, Grid, Scale, Width, kev_text }
+import ./net_rates { Correction, Overlap }
 import ./ore_file
 import ./output
 import ./rates { Window }
@@ -28,6 +29,7 @@ data Options {
   out: cli.File?,                 // save the summed spectra in this CSV file
   windows: List<Window>,          // report a rate between two energies in keV, as in Fe=6.2:6.6
   bands: List<Window>,            // give a window a band that's free of lines, as in Fe=5.8:6
+  overlaps: List<Overlap>,        // take off a share of another window's net, as in Zn=Cu:0.03
   start: Energy = 0,              // where the common channels begin
   step: Width = 0.02,             // the width of a common channel
   channels: ChannelCount = 2048,  // how many common channels there are
@@ -46,6 +48,7 @@ Options is cli.Cli {
   out as "-o --out FILE"
   windows as "-w --window WINDOW"
   bands as "-b --background BAND"
+  overlaps as "--overlap OVERLAP"
   start as "--start KEV"
   step as "--step KEV"
   max_shift as "--max-shift KEV"
@@ -62,6 +65,8 @@ fn Options.policy(self) -> Policy {
   tolerances = Tolerances { max_shift: @max_shift, max_residual: @max_residual }
   Policy { tolerances, max_age: @max_age, max_drift: @max_drift }
 }
+
+fn Options.corrections(self) -> List<Correction> { net_rates.plan(@windows, @bands, @overlaps) }
 
 table Status    | code: u8 {
   all_summed    | 0
@@ -192,10 +197,7 @@ fn run(options: Options) -> Status {
 
   check_inside("window", options.windows, options.grid())
   check_inside("band", options.bands, options.grid())
-  corrections = backgrounds.with_bands(options.windows, options.bands) catch BadCorrection(bad) {
-    fail bad_input(bad.message)
-  }
-
+  corrections = options.corrections() catch BadCorrection(bad) { fail bad_input(bad.message) }
   var gathered = read_catalog(options.files)
   excluded = Set.of(options.excluded).keys()
   spec all_read = gathered

@@ -738,3 +738,120 @@ test "the net rates' table has its header even if no sample has a sum" with scen
     )
   })
 }
+
+test "other windows' lines are taken off, but overlaps can't be chained" with scenarios {
+  chromium: List<(Int, u32)> = [(53, 5120), (54, 5120)]
+  windows = "-w Cr=5.2:5.6 -w Mn=5.7:6.1 -w Fe=6.2:6.6"
+  bands = "-b Cr=4.8:5 -b Mn=4.8:5 -b Mn=6.8:7 -b Fe=6.8:7"
+  with_files(() => {
+    write_file("chrome.ore", file_of([
+      lab_reference(0, 20),
+      ore("chromite", 1, 10, chromium + [(58, 512), (59, 512)]),
+      ore("mixed", 8, 10, chromium + [(58, 768), (59, 768), (63, 2560), (64, 2560)]),
+      ore("odd", 9, 10, chromium + [(58, 256), (59, 256)]),
+      lab_run(
+        :sample("quartz"),
+        11,
+        0,
+        List.filled_by(72, n => u32(if n is 53 | 54 { 4 } else { 10 })),
+      ),
+    ]))
+
+    command = "chrome.ore {windows} {bands} --overlap Mn=Cr:0.1 --overlap Mn=Fe:0.0125"
+    expect run_command(command) == CommandResult {
+      stdout: """
+        Reference                  Verdict
+        XRF1@2021-02-01T06:00:00Z  accepted: offset 0.0 eV, gain 100.0000 eV
+
+        Sample    Measurement                Outcome
+        chromite  XRF1@2021-02-01T06:01:00Z  summed using XRF1@2021-02-01T06:00:00Z
+        mixed     XRF1@2021-02-01T06:08:00Z  summed using XRF1@2021-02-01T06:00:00Z
+        odd       XRF1@2021-02-01T06:09:00Z  summed using XRF1@2021-02-01T06:00:00Z
+        quartz    XRF1@2021-02-01T06:11:00Z  summed using XRF1@2021-02-01T06:00:00Z
+
+        Sample    Summed  Live s  Below  Inside  Above  Total
+        chromite       1  10.000      0   11984      0  11984
+        mixed          1  10.000      0   17616      0  17616
+        odd            1  10.000      0   11472      0  11472
+        quartz         1  10.000      0     708      0    708
+
+        Sample    Window  keV      Counts  Per live s      +/-
+        chromite  Cr      5.2-5.6   10280   1028.0000  10.1390
+        chromite  Mn      5.7-6.1    1064    106.4000   3.2619
+        chromite  Fe      6.2-6.6      40      4.0000   0.6325
+        mixed     Cr      5.2-5.6   10280   1028.0000  10.1390
+        mixed     Mn      5.7-6.1    1576    157.6000   3.9699
+        mixed     Fe      6.2-6.6    5160    516.0000   7.1833
+        odd       Cr      5.2-5.6   10280   1028.0000  10.1390
+        odd       Mn      5.7-6.1     552     55.2000   2.3495
+        odd       Fe      6.2-6.6      40      4.0000   0.6325
+        quartz    Cr      5.2-5.6      28      2.8000   0.5292
+        quartz    Mn      5.7-6.1      40      4.0000   0.6325
+        quartz    Fe      6.2-6.6      40      4.0000   0.6325
+
+        Sample    Window  Used  Live s  Background   Overlap        Net      +/-    Limit
+        chromite  Cr         1  10.000      4.0000    0.0000  1024.0000  10.1784   3.7670  detected
+        chromite  Mn         1  10.000      4.0000  102.4000     0.0000   3.4751  10.8850  not detected
+        chromite  Fe         1  10.000      4.0000    0.0000     0.0000   1.0954   3.7670  not detected
+        mixed     Cr         1  10.000      4.0000    0.0000  1024.0000  10.1784   3.7670  detected
+        mixed     Mn         1  10.000      4.0000  108.8000    44.8000   4.1478  11.1608  detected
+        mixed     Fe         1  10.000      4.0000    0.0000   512.0000   7.2388   3.7670  detected
+        odd       Cr         1  10.000      4.0000    0.0000  1024.0000  10.1784   3.7670  detected
+        odd       Mn         1  10.000      4.0000  102.4000   -51.2000   2.6375  10.8850  too much taken off
+        odd       Fe         1  10.000      4.0000    0.0000     0.0000   1.0954   3.7670  not detected
+        quartz    Cr         1  10.000      4.0000    0.0000    -1.2000   1.0392   3.7670  not detected
+        quartz    Mn         1  10.000      4.0000   -0.1200     0.1200   0.9005   3.1691  not detected
+        quartz    Fe         1  10.000      4.0000    0.0000     0.0000   1.0954   3.7670  not detected
+
+        """,
+    }
+
+    expect run_command("chrome.ore {windows} {bands} --overlap Mn=Cr:0.1 --overlap Fe=Mn:0.1")
+      == refusal("Mn can't be both a NAME and an OTHER of --overlap")
+    expect run_command("chrome.ore {windows} --overlap Mn=Cr:0.1")
+      == refusal("Mn is in an overlap, so it needs a band")
+  })
+}
+
+test "a net rate leaves out a measurement that misses another window's band" with scenarios {
+  with_files(() => {
+    write_file("short.ore", short_file())
+    command = "short.ore -w Cr=5.2:5.6 -w Fe=6.2:6.6 -w V=4.8:5.1"
+      + " -b Cr=4:4.4 -b Fe=6.6:7 -b V=4:4.4 --overlap Cr=Fe:0.5"
+    expect run_command(command) == CommandResult {
+      exit_code: 1,
+      stdout: """
+        Reference                  Verdict
+        XRF1@2021-02-01T06:00:00Z  accepted: offset 0.0 eV, gain 100.0000 eV
+        XRF1@2021-02-01T07:12:00Z  accepted: offset 100.0 eV, gain 100.0000 eV
+
+        Sample  Measurement                Outcome
+        a       XRF1@2021-02-01T06:01:00Z  summed using XRF1@2021-02-01T06:00:00Z
+        a       XRF1@2021-02-01T06:08:00Z  summed using XRF1@2021-02-01T06:00:00Z
+        a       XRF1@2021-02-01T06:22:00Z  set aside: the scale moved between XRF1@2021-02-01T06:00:00Z and XRF1@2021-02-01T07:12:00Z
+        b       XRF1@2021-02-01T06:09:00Z  summed using XRF1@2021-02-01T06:00:00Z
+
+        Sample  Summed  Live s  Below  Inside  Above  Total
+        a            2  30.000      0    6888      0   6888
+        b            1  10.000      0    2296      0   2296
+
+        Sample  Window  keV      Counts  Per live s     +/-
+        a       Cr      5.2-5.6    1816     60.5333  1.4205
+        a       Fe      6.2-6.6     792     26.4000  0.9381
+        a       V       4.8-5.1     210      7.0000  0.4830
+        b       Cr      5.2-5.6     120     12.0000  1.0954
+        b       Fe      6.2-6.6     376     37.6000  1.9391
+        b       V       4.8-5.1      90      9.0000  0.9487
+
+        Sample  Window  Used  Live s  Background  Overlap      Net     +/-   Limit
+        a       Cr         1  10.000      8.0000  12.8000  38.4000  2.7857  6.4067  detected
+        a       Fe         1  10.000      8.0000   0.0000  25.6000  2.0396  4.2713  detected
+        a       V          2  30.000      7.0000   0.0000   0.0000  0.6390  2.0729  not detected
+        b       Cr         0   0.000           -        -        -       -       -  not covered
+        b       Fe         0   0.000           -        -        -       -       -  not covered
+        b       V          1  10.000      9.0000   0.0000   0.0000  1.2550  4.2418  not detected
+
+        """,
+    }
+  })
+}

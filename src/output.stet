@@ -1,10 +1,9 @@
 // The summed spectra as CSV, and the report that the chemist reads.
 import csv
 import unicode { Align }
-import ./backgrounds { Banded }
 import ./combine { Combined, Outcome }
 import ./energy { Kev, kev_text }
-import ./net_rates { NetCounts, net_counts }
+import ./net_rates { Correction, NetCounts }
 import ./rates { Window, count_falling_short, rate_in }
 import ./runs { RunId }
 import ./selection { Reason, Reference }
@@ -33,7 +32,7 @@ pub fn report(
   combined: Combined,
   windows: [Window],
   excluded: [RunId] = [],
-  corrections: [Banded] = [],
+  corrections: [Correction] = [],
 ) -> Text {
   var tables: List<Text> = [reference_table(combined), outcome_table(combined), sum_table(combined)]
   if not excluded.is_empty() {
@@ -136,10 +135,10 @@ fn warning_cells(window: Window, sum: Sum) -> List<Text> {
   ["may be too low: not covered by {short} of {summed}"]
 }
 
-fn net_table(combined: Combined, corrections: [Banded]) -> Text {
+fn net_table(combined: Combined, corrections: [Correction]) -> Text {
   rows = combined.samples().flat_map(sample => corrections.map(correction => {
     tally = combined.sums[sample].tallies[correction.spans()]
-    cells([sample, correction.window.name, "{tally.used}", seconds_text(tally.live_ms)])
+    cells([sample, correction.target.window.name, "{tally.used}", seconds_text(tally.live_ms)])
       + net_cells(correction, tally)
   }))
 
@@ -147,10 +146,10 @@ fn net_table(combined: Combined, corrections: [Banded]) -> Text {
   laid_out(cells(["Sample", "Window", "Used", "Live s"]) + figures, rows, numbers: 7)
 }
 
-fn net_cells(correction: Banded, tally: Tally) -> List<Text> {
+fn net_cells(correction: Correction, tally: Tally) -> List<Text> {
   if tally.used == 0 { return ["-", "-", "-", "-", "-", "not covered"] }
 
-  NetCounts { background, overlap, net } = net_counts(correction, tally)
+  NetCounts { background, overlap, net } = correction.net_counts(tally)
   [
     background.per_second_text(tally.live_ms),
     overlap.per_second_text(tally.live_ms),
