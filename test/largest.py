@@ -32,6 +32,26 @@ def check(file, channels, gain, measurements, are_copies=False):
     assert saved == total, saved
 
 
+def check_net_rates(samples, others):
+    """Every channel is full, so each net is 0. No two weights have the same denominator."""
+    spikes = [0] * 128
+    spikes[2] = spikes[125] = 2**32 - 1
+    records = [calibration("XRF1", 0, 7.8125, 7.8125)]
+    records.append(reference([2.5 * 7.8125, 125.5 * 7.8125], 0, 1, spikes))
+    records += [measurement(f"S{n}", n + 1, n + 1, [2**32 - 1] * 128) for n in range(samples)]
+    save("net.ore", records)
+    arguments = ["net.ore", "--step", "1000", "--channels", "1", "--max-age", "9000h"]
+    for n in range(others + 1):
+        arguments += f"-w W{n}=400:600 -b W{n}=0:399.{n:08}1 -b W{n}=600.{n:08}7:1000".split()
+        arguments += [f"--overlap=W0=W{n}:9.999999"] if n > 0 else []
+
+    ran = subprocess.run([os.environ["PROGRAM"], *arguments], capture_output=True, timeout=30)
+    assert ran.returncode == 0, ran.stderr
+    assert ran.stdout.count(b"not detected") == samples * (others + 1)
+
+
 check("wide.ore", channels=65_536, gain=0.001, measurements=300)
 check("many.ore", channels=128, gain=0.25, measurements=100_000)
 check("copies.ore", channels=128, gain=0.25, measurements=100_000, are_copies=True)
+check_net_rates(samples=50_000, others=2)
+check_net_rates(samples=3, others=1000)

@@ -6,6 +6,7 @@ runs are dealt into several files, with copies and conflicts, and the files are 
 """
 import collections
 import csv
+import decimal
 import math
 import os
 import random
@@ -102,13 +103,14 @@ def scale_for(run, runs, max_drift):
     return None if other and drift(run, best, other) > max_drift else best.scale
 
 
+def covers(run, scales, window):
+    offset, gain = scales[run]
+    return offset <= window[0] and window[1] <= offset + gain * len(run.counts)
+
+
 def warning(summed, scales, window):
     """Returns the words after a rate, if some runs miss part of its window."""
-    def covers(run):
-        offset, gain = scales[run]
-        return offset <= window[0] and window[1] <= offset + gain * len(run.counts)
-
-    short = sum(not covers(run) for run in summed)
+    short = sum(not covers(run, scales, window) for run in summed)
     noun = "measurement" if len(summed) == 1 else "measurements"
     words = f"may be too low: not covered by {short} of {len(summed)} {noun}".split()
     return parsed([words])[0] if short else []
@@ -136,6 +138,55 @@ def model(runs, edges, windows, max_drift):
             rates[-1] += warning(summed, scales, window)
 
     return 0 if all(scales.values()) else 1, saved, sums, rates
+
+
+def weights(window, bands):
+    """Returns what each band's counts are multiplied by, to give the window's background."""
+    def background(counts):
+        points = [((low + high) / 2, n / (high - low)) for (low, high), n in zip(bands, counts)]
+        (x0, y0), (x1, y1) = points[0], points[-1]
+        slope = (y1 - y0) / (x1 - x0) if len(bands) == 2 else 0
+        return (y0 + slope * (sum(window) / 2 - x0)) * (window[1] - window[0])
+
+    return [background([int(band == one) for band in bands]) for one in bands]
+
+
+def root(value):
+    with decimal.localcontext() as context:
+        context.prec = 200
+        whole = decimal.Decimal(value.numerator * value.denominator).sqrt()
+        return Fraction(whole) / value.denominator
+
+
+def net_row(name, summed, scales, windows, bands, overlaps):
+    """Returns the words of a net rate's row, from its Used column on."""
+    def figures(one):
+        def counts(span):
+            return summed_below(used, scales, span[1]) - summed_below(used, scales, span[0])
+
+        weighted = list(zip(weights(windows[one], bands[one]), map(counts, bands[one])))
+        background = sum(weight * count for weight, count in weighted)
+        variance = counts(windows[one]) + sum(weight**2 * count for weight, count in weighted)
+        overlap = 0
+        for other, factor in overlaps[one].items():
+            _, _, other_net, other_variance = figures(other)
+            overlap += factor * other_net
+            variance += factor**2 * other_variance
+
+        return background, overlap, counts(windows[one]) - background - overlap, variance
+
+    needed = [span for one in [name, *overlaps[name]] for span in [windows[one], *bands[one]]]
+    used = [run for run in summed if all(covers(run, scales, span) for span in needed)]
+    if not used:
+        return "0 0.000 - - - - - not covered".split()
+
+    live = Fraction(sum(run.live_ms for run in used), 1000)
+    background, overlap, net, variance = figures(name)
+    limit = Fraction(9, 2) + 3 * root(max(variance - net, 0) + Fraction(9, 4))
+    verdict = "detected" if net > limit else "too much taken off" if net < -limit else "not detected"
+    parts = [nearest(n / live * 10_000) for n in [background, overlap, net, root(variance), limit]]
+    rates = [f"{'-' * (n < 0)}{abs(n) // 10_000}.{abs(n) % 10_000:04}" for n in parts]
+    return [str(len(used)), f"{float(live):.3f}", *rates, *verdict.split()]
 
 
 def kev(energy):
@@ -190,5 +241,66 @@ def check_day(seed):
     return collections.Counter(sums=len(sums), moved=moved, copies=copies)
 
 
+def random_corrections(rng):
+    """Returns the windows, each one's bands, and each one's factor for each of its others."""
+    grain = rng.choice([Fraction(1, 10), Fraction(1, 10**9)])
+    windows, bands = {}, {}
+    for name in rng.sample(["Cr", "Mn", "Fe", "Cu", "Zn"], 5):
+        ends = sorted(grain * n for n in rng.sample(range(int(Fraction(12, 10) / grain)), 6))
+        windows[name] = ends[2], ends[3]
+        sides = [(ends[0], ends[rng.choice([1, 2])]), (ends[rng.choice([3, 4])], ends[5])]
+        bands[name] = rng.sample(sides, rng.randint(name == "Fe", 2))
+
+    banded = [name for name in windows if bands[name]]
+    others = rng.sample(banded, len(banded) // 2)
+    overlaps = {name: {} for name in banded}
+    for name in banded:
+        for other in others:
+            if name not in others and rng.random() < 0.7:
+                overlaps[name][other] = Fraction(rng.randint(1, rng.choice([10**5, 10**7])), 10**6)
+
+    return windows, bands, overlaps
+
+
+def check_net_rates(seed):
+    rng = random.Random(seed)
+    runs = [random_run(rng) for _ in range(10)]
+    for minute in range(1, 13):
+        most = rng.choice([2, 30, 1000, 2**32])
+        counts = tuple(rng.randrange(most) for _ in range(rng.randint(9, 15)))
+        place = rng.choice(["X1", "X2"]), 120 * rng.randrange(24) + minute
+        runs.append(Run(*place, rng.choice("ABC"), rng.randint(1, 60_000), counts, None))
+
+    simulate.save("net.ore", map(record, runs))
+    windows, bands, overlaps = random_corrections(rng)
+    plain = "--channels 2 --step 1 --max-drift 1"
+    plain += "".join(f" -w {name}={kev(low)}:{kev(high)}" for name, (low, high) in windows.items())
+    added = [f"-b {name}={kev(low)}:{kev(high)}" for name in bands for low, high in bands[name]]
+    for name, factors in overlaps.items():
+        added += [f"--overlap {name}={other}:{kev(factor)}" for other, factor in factors.items()]
+
+    rng.shuffle(added)
+    code, report, saved = run_program(["net.ore"], " ".join([*added, plain]))
+    earlier_tables, last_table = report.rsplit("\n\n", 1)
+    assert run_program(["net.ore"], plain) == (code, earlier_tables + "\n", saved), seed
+
+    scales = {run: scale_for(run, runs, 1) for run in runs if run.sample}
+    expected, seen = [], collections.Counter()
+    for sample in sorted({run.sample for run in scales if scales[run]}):
+        summed = [run for run in scales if scales[run] and run.sample == sample]
+        for name in overlaps:
+            row = net_row(name, summed, scales, windows, bands, overlaps)
+            expected.append([sample, name, *row])
+            seen[" ".join(row[7:])] += 1
+            seen["some left out"] += 0 < int(row[0]) < len(summed)
+            seen["several others"] += int(row[0]) > 0 and len(overlaps[name]) > 1
+
+    assert [row.split() for row in last_table.splitlines()[1:]] == expected, seed
+    return seen
+
+
 checked = sum(map(check_day, range(300)), collections.Counter())
 assert checked["sums"] > 300 and checked["moved"] > 20 and checked["copies"] > 20, checked
+
+checked = sum(map(check_net_rates, range(200)), collections.Counter())
+assert len(checked) == 6 and min(checked.values()) > 50, checked
