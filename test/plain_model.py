@@ -183,7 +183,8 @@ def net_row(name, summed, scales, windows, bands, overlaps):
     live = Fraction(sum(run.live_ms for run in used), 1000)
     background, overlap, net, variance = figures(name)
     limit = Fraction(9, 2) + 3 * root(max(variance - net, 0) + Fraction(9, 4))
-    verdict = "detected" if net > limit else "too much taken off" if net < -limit else "not detected"
+    verdict = "detected" if net > limit else "not detected"
+    verdict = "too much taken off" if net < -limit else verdict
     parts = [nearest(n / live * 10_000) for n in [background, overlap, net, root(variance), limit]]
     rates = [f"{'-' * (n < 0)}{abs(n) // 10_000}.{abs(n) % 10_000:04}" for n in parts]
     return [str(len(used)), f"{float(live):.3f}", *rates, *verdict.split()]
