@@ -11,6 +11,17 @@ pub type Estimate {
   pub readonly variance: Integer,
   pub readonly divisor: Integer,
 }
+  claim @divisor.value() > 0 and @variance.value() >= 0
+
+// Whether it's exactly `numerator / denominator` counts.
+pub spec fn Estimate.is_ratio(self, numerator: Int, denominator: Int) -> Bool {
+  @amount.value() * denominator == numerator * @divisor.value()
+}
+
+pub spec fn Estimate.is_sum_of(self, a: Estimate, b: Estimate) -> Bool {
+  @amount.value() == a.amount.value() * b.divisor.value() + b.amount.value() * a.divisor.value()
+    and @divisor.value() == a.divisor.value() * b.divisor.value()
+}
 
 // Counts that a detector recorded are their own variance.
 pub fn counted(counts: Count) -> Estimate {
@@ -20,6 +31,8 @@ pub fn counted(counts: Count) -> Estimate {
 
 pub fn Estimate.times(self, numerator: i128, denominator: i128) -> Estimate {
   require denominator > 0
+  claim result.amount.value() == @amount.value() * numerator
+  claim result.divisor.value() == @divisor.value() * denominator
 
   factor = Integer.from_i128(numerator)
   Estimate {
@@ -31,6 +44,8 @@ pub fn Estimate.times(self, numerator: i128, denominator: i128) -> Estimate {
 
 // The two are taken to be independent, so their variances add up.
 pub fn Estimate.plus(self, other: Estimate) -> Estimate {
+  claim result.is_sum_of(self, other)
+
   Estimate {
     amount: @amount.mul(other.divisor).add(other.amount.mul(@divisor)),
     variance: @variance.mul(squared(other.divisor)).add(other.variance.mul(squared(@divisor))),
@@ -39,6 +54,9 @@ pub fn Estimate.plus(self, other: Estimate) -> Estimate {
 }
 
 pub fn Estimate.minus(self, other: Estimate) -> Estimate {
+  claim result.amount.value()
+    == @amount.value() * other.divisor.value() - other.amount.value() * @divisor.value()
+
   @plus(Estimate { ..other, amount: other.amount.neg() })
 }
 
@@ -50,9 +68,26 @@ pub table Verdict    | description: Str {
   too_much_taken_off | "too much taken off"
 }
 
-// Compares a net with its limit, which is 4.5 + 3√(V + 2.25) counts. Squaring shows that x is above
-// that just if x(x - 9) > 9V, where x isn't negative.
+// Whether `amount / divisor` is above this net's limit, 4.5 + 3√(V + 2.25). Both sides are doubled
+// and multiplied by the divisor, and then the 4.5 is moved across and they're squared.
+spec fn Estimate.limit_is_below(self, amount: Int) -> Bool {
+  divisor = @divisor.value()
+  v = max(@variance.value() - @amount.value() * divisor, 0)
+  excess = 2 * amount - 9 * divisor
+  excess > 0 and excess * excess > 9 * (4 * v + 9 * divisor * divisor)
+}
+
+// Judges a net. A size x is above the limit just if x(x - 9) > 9V, which needs no square root.
 pub fn Estimate.verdict(self) -> Verdict {
+  claim (result == :detected) == @limit_is_below(@amount.value())
+  claim (result == :too_much_taken_off) == @limit_is_below(-@amount.value())
+
+  // What's detected is more than nine counts, and more than three of its own standard deviations.
+  claim if result == :detected {
+    @amount.value() > 9 * @divisor.value()
+      and @amount.value() * @amount.value() > 9 * @variance.value()
+  }
+
   size = @amount.abs()
   is_past_limit = size.mul(size.sub(@divisor.mul_int(9))).compare(@blank_variance().mul_int(9)) > 0
   if not is_past_limit { return :not_detected }

@@ -63,6 +63,10 @@ fn position_of(name: Str, banded: [Banded], windows: [Window]) -> Int {
 
 // The energies that a measurement has to cover, to be used in this net rate.
 pub fn Correction.spans(self) -> List<Span> {
+  claim every span: Span {
+    result.has(span) == (@target.needs(span) or any source in @sources { source.other.needs(span) })
+  }
+
   @target.spans() + @sources.flat_map(source => source.other.spans())
 }
 

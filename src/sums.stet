@@ -15,14 +15,36 @@ pub spec fn Member.is_made_from(self, run: Run, scale: Scale) -> Bool {
     and @spectrum.counts == run.counts.map(count => Count(count))
 }
 
-pub fn Member.covers_all(self, spans: [Span]) -> Bool { spans.all(span => @span.covers(span)) }
+// Whether the measurement had channels for every energy in these spans.
+pub spec fn Member.reaches(self, spans: [Span]) -> Bool {
+  every span in spans { @span.low <= span.low and span.high <= @span.high }
+}
+
+fn Member.covers_all(self, spans: [Span]) -> Bool {
+  claim result == @reaches(spans)
+
+  spans.all(span => @span.covers(span))
+}
 
 // The counts in each of several spans, from just the measurements that cover them all.
 pub data Tally { used: Int = 0, live_ms: Int = 0, counts: Map<Span, Count> }
 
 fn Tally.new(spans: [Span]) -> Tally { Tally { counts: Map.of(spans, span => (span, Count(0))) } }
 
+// Whether this is `earlier` with one more measurement in it.
+spec fn Tally.is_after(self, earlier: Tally, corrected: Spectrum, live_ms: u32) -> Bool {
+  @used == earlier.used + 1
+    and @live_ms == earlier.live_ms + live_ms
+    and (every span: Span { @counts.has(span) == earlier.counts.has(span) })
+    and every span, count in @counts {
+      earlier.counts.get(span) is some(had)
+        and count == had + corrected.nearest_below(span.high) - corrected.nearest_below(span.low)
+    }
+}
+
 fn Tally.add(edit self, corrected: Spectrum, live_ms: u32) {
+  claim @is_after(old self, corrected, live_ms)
+
   @used += 1
   @live_ms += live_ms
   for span, edit count in @counts { count += corrected.counts_between(span.low, span.high) }
@@ -64,6 +86,30 @@ pub type Sum {
     })
   }
 
+  // A tally has the live time and counts of every member that covers all its spans, and no other.
+  claim every spans, tally in @tallies {
+    every span: Span { tally.counts.has(span) == spans.has(span) }
+  }
+
+  claim every spans, tally in @tallies {
+    tally.used == @members.values().count(member => member.reaches(spans))
+      and tally.live_ms == @members.values().sum(member => {
+        if member.reaches(spans) { member.live_ms } else { 0 }
+      })
+  }
+
+  claim every spans, tally in @tallies {
+    every span, count in tally.counts {
+      count == @members.values().sum(member => {
+        if member.reaches(spans) {
+          member.spectrum.nearest_below(span.high) - member.spectrum.nearest_below(span.low)
+        } else {
+          0
+        }
+      })
+    }
+  }
+
 pub fn Sum.new(grid: Grid, windows: [Span] = [], tallied: [List<Span>] = []) -> Sum {
   channels = List.filled(grid.channels, Count(0))
   in_windows = Map.of(windows, window => (window, Count(0)))
@@ -102,6 +148,15 @@ pub fn Sum.add(edit self, run: Run, scale: Scale) {
   }
 
   for spans, edit tally in @tallies {
+    invariant every key, now in @tallies {
+      (old @tallies).get(key) is some(was)
+        and if _rest.has(key) or not member.reaches(key) {
+          identical(now, was)
+        } else {
+          now.is_after(was, corrected, member.live_ms)
+        }
+    }
+
     if member.covers_all(spans) { tally.add(corrected, member.live_ms) }
   }
 
