@@ -51,6 +51,7 @@ proof fn shares_make_the_area(
 
   claim both.is_ratio(line.area(window), 2 * line.divisor)
 
+  // The height at the window's middle is the mean of the bands', weighted by nearness.
   heights_are_in_line(line, window, below, above)
   ratios_add_up(lower, upper, both, from_below, from_above, 2 * line.divisor * apart)
   factor_cancels(both, line.area(window), 2 * line.divisor, apart)
@@ -80,6 +81,4 @@ proof fn nothing_is_left(line: Straight, window: Window, count: Int, background:
   require line.divisor > 0, 2 * line.divisor * count == line.area(window)
   require background.is_ratio(line.area(window), 2 * line.divisor)
   claim background.amount.value() == count * background.divisor.value()
-
-  factor_cancels(background, count, 1, 2 * line.divisor)
 }
