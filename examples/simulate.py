@@ -1,4 +1,5 @@
-"""Writes monday.ore, a day's runs on a drifting detector, in the current folder.
+"""Writes two days' runs in the current folder: monday.ore, on a drifting detector, and tuesday.ore,
+whose samples differ in background and in copper.
 
 It follows FORMAT.md, and shares no code with the program.
 """
@@ -14,6 +15,14 @@ GAIN = 0.02
 # Each source's lines, as keV: counts per live second.
 STANDARD = {4.511: 400, 8.048: 600, 17.479: 300}
 SAMPLES = {"core-17": {6.404: 900, 8.048: 250}, "core-18": {6.404: 400, 8.639: 120}}
+
+# Each sample's background, and its lines. Copper's second line reaches into zinc's window.
+TUESDAY = {
+    "blank": (15_000, {}),
+    "copper": (5000, {8.048: 9000, 8.905: 1200}),
+    "core-19": (9000, {8.048: 3000, 8.905: 400}),
+    "core-20": (9000, {8.048: 3000, 8.905: 400, 8.639: 40}),
+}
 
 
 def energy(kev):
@@ -47,13 +56,13 @@ def save(path, records):
         file.write(contents + struct.pack("<I", zlib.crc32(contents)))
 
 
-def detect(rng, lines, live_ms, offset, gain):
+def detect(rng, lines, live_ms, offset, gain, background=300):
     """Returns noisy counts from a detector whose true scale has this offset and gain."""
     spread = RESOLUTION / 2.355 * math.sqrt(2)
 
     def rate_below(kev):
         peaks = sum(rate * math.erf((kev - line) / spread) / 2 for line, rate in lines.items())
-        return peaks - 300 * math.exp(-kev / 15)
+        return peaks - background * math.exp(-kev / 15)
 
     edges = [rate_below(offset + gain * n) * live_ms / 1000 for n in range(2049)]
     means = [high - low for low, high in zip(edges, edges[1:])]
@@ -82,5 +91,17 @@ def write_monday():
     return usable
 
 
+def write_tuesday():
+    rng = random.Random(1)
+    records = [calibration("XRF1", 0, GAIN, RESOLUTION)]
+    records.append(reference(STANDARD, 1440, 50_000, detect(rng, STANDARD, 50_000, 0.01, GAIN)))
+    for turn, (sample, (background, lines)) in enumerate(TUESDAY.items(), 1):
+        counts = detect(rng, lines, 50_000, 0.01, GAIN, background)
+        records.append(measurement(sample, 1440 + 5 * turn, 50_000, counts))
+
+    save("tuesday.ore", records)
+
+
 if __name__ == "__main__":
     write_monday()
+    write_tuesday()
