@@ -1,7 +1,11 @@
 # Notes
 
 ## Open questions
-None.
+- **Should a verdict be marked when its bands hold very few counts?** It isn't. The limit takes the
+  bands' counts at face value, so a band that reads low by chance raises the net and lowers the
+  limit. With about 10 counts of background in the window, an absent element is detected 4% of the
+  time if its one band is a quarter as wide, and 23% if it's a tenth. At equal widths, it's at most
+  about 0.13%. README.md advises wide bands.
 
 ## Rules that must always hold
 1. No count is lost or invented. A sum holds, in whole numbers, exactly the counts of the
@@ -43,8 +47,8 @@ None.
 - A window that covers part of a measurement's channel gets that part of its counts. The counts
   below each of its ends are rounded for each measurement, and a half goes up.
 - The mark "may be too low" changes no number and no exit code.
-- Windows may have the same name, unless a band or an overlap uses it. A window, a band or an overlap
-  that's given twice counts as two, even if they're identical.
+- Windows may have the same name, unless a band or an overlap uses it. A window, a band or an
+  overlap that's given twice counts as two, even if they're identical.
 - A band may overlap another window, or that window's bands.
 - FACTOR is read as an energy is, by its value, so `1e-3` and `0.1000000` are accepted.
 - A net rate's `+/-` and limit are rounded from their exact values, and a half goes up.

@@ -3,13 +3,14 @@
 Combines repeated X-ray measurements of ore samples. It finds the known peaks in each reference,
 corrects each measurement's energy scale, moves its counts onto common channels and sums them by
 sample. It saves the sums as CSV, and reports counts per live second in the windows that you choose.
+It can take off background and overlapping lines, and say whether an element is detected.
 FORMAT.md describes the binary files that it reads.
 
 ## Running it
 
     stet build -o tmp/orespec
     cd tmp
-    python3 ../examples/simulate.py    # writes monday.ore
+    python3 ../examples/simulate.py    # writes monday.ore and tuesday.ore
     ./orespec monday.ore -o sums.csv -w Fe=6.2:6.6 -w Cu=7.85:8.25
 
 The report says what became of each reference and measurement, and ends:
@@ -43,6 +44,69 @@ false spikes that are one channel wide.
 | 2 | An option or a file was bad, and nothing was written. |
 | 3 | The sums or the report couldn't be written. |
 
+## Net rates
+
+A rate counts everything in its window. Two options, which can be repeated in any order, take off
+what isn't from the window's own element. Each name in them has to match exactly one `--window`.
+- `-b` or `--background NAME=LOW:HIGH` gives a window a band that's free of lines. It's written and
+  limited like a window. A window may have one band, or one on each side. A band may touch its own
+  window but not overlap it, and windows may share bands.
+- `--overlap NAME=OTHER:FACTOR` says that each net count in OTHER puts FACTOR counts in NAME. It's
+  split at its first `=` and last `:`. FACTOR is above 0 and at most 10, with up to six decimals.
+  Both windows need a band, and OTHER can't be the NAME of any overlap. NAME may have several
+  OTHERs, each once.
+
+In tuesday.ore, only core-20 has zinc, but a line of copper's reaches into zinc's window:
+
+    ./orespec tuesday.ore -w Cu=7.85:8.25 -w Zn=8.45:8.85 \
+      -b Cu=7.2:7.6 -b Cu=9.2:9.6 -b Zn=7.2:7.6 -b Zn=9.2:9.6 --overlap Zn=Cu:0.02777
+
+The report gains a last table:
+
+    Sample   Window  Used  Live s  Background   Overlap        Net      +/-   Limit
+    blank    Cu         1  50.000    235.4770    0.0000    -1.6170   2.7144  8.2514  not detected
+    blank    Zn         1  50.000    226.2250   -0.0449    -0.1601   2.6256  7.9690  not detected
+    copper   Cu         1  50.000     77.9630    0.0000  8975.2970  13.4893  4.7922  detected
+    copper   Zn         1  50.000     73.7750  249.2440     0.0010   2.7144  8.2338  not detected
+    core-19  Cu         1  50.000    139.0120    0.0000  2993.8080   8.0151  6.3593  detected
+    core-19  Zn         1  50.000    134.0200   83.1380     0.6620   2.4105  7.3138  not detected
+    core-20  Cu         1  50.000    139.3695    0.0000  2991.0705   8.0123  6.3661  detected
+    core-20  Zn         1  50.000    134.7075   83.0620    41.5105   2.5784  7.3267  detected
+
+A row uses just the summed measurements that cover the window, its bands, and each OTHER with its
+bands, so Used may be less than Summed. If there are none, the verdict is "not covered". The five
+figures are worked out in counts, and shown per live second:
+- **Background** is one band's counts per keV times the window's width. With two bands, the counts
+  per keV come from the straight line between their middles, at the window's middle.
+- **Overlap** is FACTOR times OTHER's net, even if that's negative, added over the OTHERs.
+- **Net** is the window's counts less both.
+- **+/-** is the square root of the variance. That's the window's counts, plus each band's counts
+  times its weight in the background squared, plus each OTHER's variance times FACTOR squared.
+  Shared bands count as independent.
+- **Limit** is 4.5 + 3 × √(V + 2.25), where V is the variance less the net, or 0 if that's negative.
+
+The verdict is "detected" if the net is above the limit, "too much taken off" if it's below minus
+the limit, and otherwise "not detected". It's decided before any rounding, and changes no exit code.
+
+### Getting FACTOR
+
+Measure a pure standard of OTHER's element, with none of NAME's. Run it with the windows and bands
+that you'll use for your samples, and no `--overlap`. FACTOR is its Net in NAME divided by its Net
+in OTHER. Above, the standard is `copper`, and 249.2450 / 8975.2970 gives 0.02777. Get it again if
+you change a window, a band or the detector. Give the standard a long count, since FACTOR's own
+error isn't in `+/-` or the limit.
+
+### What can give a wrong verdict
+
+- **A line in a band** is taken for background, so too much comes off, and an element can be missed.
+- **A curved background** isn't followed, so too much or too little comes off. One band doesn't even
+  follow a slope, and an error in OTHER's background carries over into NAME.
+- **An overlap that you didn't name** stays in the net, so an absent element can be detected.
+  Without `--overlap`, core-19 shows 83.8 counts a second of zinc.
+- **A narrow band with only a few counts** can read low by chance, which lowers the limit too. If a
+  window has about 10 counts of background, and its one band is a quarter as wide, an absent element
+  is detected 4% of the time. If you can, make each band as wide as its window.
+
 ## Which measurements are summed
 
 A measurement uses the reference nearest in time that has its detector and calibration. It's set
@@ -53,6 +117,11 @@ Two measurements with different detectors or start times are copies if they have
 live time and counts, channel for channel, and hold at least 1,000 counts each. Fainter copies go
 unnoticed. Nothing shows which label is right, so all the copies are set aside, and you choose one
 by excluding the others. One that's set aside for another reason still counts as a copy.
+
+References aren't compared for the same counts. One that's exported again with another start time
+serves at both times, with no warning. It can then give a measurement a stale scale, or hide a
+movement from the check below, so that counts land at the wrong energies and rates and verdicts are
+wrong. If you know of one, `--exclude` it.
 
 Last, a measurement is set aside if the scale moved around it. Its reference is compared with the
 nearest accepted one on its other side in time, if one with its detector and calibration is within
@@ -100,6 +169,18 @@ about results cover the runs of the program that give one.
 - The check behind "may be too low" counts just the measurements in a sum that don't cover the
   window. Printing the mark is only tested.
 
+**Net rates**
+- The counts and live time that are kept for a net rate are those of just the sample's summed
+  measurements that cover the window, its bands, and each OTHER with its bands. A band's counts are
+  taken as a window's are. That each row is worked out from its own such counts is only tested.
+- If two bands' counts lie exactly on a straight background, however high or steep, the background
+  that's taken off is exactly what that line puts in the window.
+- For the net and variance that were worked out, the verdict is "detected" just if the net is above
+  the limit, and "too much taken off" just if it's below minus the limit. What's detected is more
+  than nine counts, and more than three of its own standard deviations.
+- The background from one band, the overlap, the variance, and rounding and printing the row are
+  only tested.
+
 **Which runs are used**
 - Every named file is read, and what's combined is just the runs that were decoded, less those
   excluded. The channels and limits are the ones in the options.
@@ -140,6 +221,7 @@ Besides what's named above:
 - reading the command line, and the options' defaults;
 - that the CSV and the report show the right numbers, which test/plain_model.py compares with a
   model in exact fractions;
+- that net rates match what a simulated detector was shown, and scatter as `+/-` says;
 - that good files give a result at all, and that exit codes 2 and 3 are given when they should be;
 - that the order of files doesn't matter;
 - that a crash leaves the old CSV or the new one.
