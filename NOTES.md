@@ -1,11 +1,9 @@
 # Notes
 
 ## Open questions
-- **Should a verdict be marked when its bands hold very few counts?** It isn't. The limit takes the
-  bands' counts at face value, so a band that reads low by chance raises the net and lowers the
-  limit. With about 10 counts of background in the window, an absent element is detected 4% of the
-  time if its one band is a quarter as wide, and 23% if it's a tenth. At equal widths, it's at most
-  about 0.13%. README.md advises wide bands.
+- **Should the CSV of rates have a column for "may be too low"?** Its seventeen columns are fixed,
+  so the mark goes to standard error, and the exit code stays 0. A database that imports just the
+  table can't tell such a rate from a sound one.
 
 ## Rules that must always hold
 1. No count is lost or invented. A sum holds, in whole numbers, exactly the counts of the
@@ -23,6 +21,9 @@
    rounding and split channels.
 9. A net rate never takes counts or live time from a measurement that missed any energy it needs.
 10. Nothing is called detected unless its net is above its limit.
+11. Every figure and verdict in the CSV of rates is the one that the report gives for the same files
+    and options.
+12. Whatever the names hold, a CSV reader finds seventeen cells in every row of the CSV of rates.
 
 ## Other rules
 - A run is identified by its detector and start time. Identical copies count once. If copies differ
@@ -52,9 +53,14 @@
 - A band may overlap another window, or that window's bands.
 - FACTOR is read as an energy is, by its value, so `1e-3` and `0.1000000` are accepted.
 - A net rate's `+/-` and limit are rounded from their exact values, and a half goes up.
+- A verdict isn't marked when its bands hold few counts.
 - One unreadable or damaged file stops the whole run. So does having no measurements at all, or an
   `--exclude` that matches no run.
 - `--out` replaces any file but one that may be raw: its name ends in `.ore` (in either case), it
-  begins with `ORES`, or it has a zero byte in its first 4,096. Without `--out`, only the report is
-  written.
-- In the CSV, a sample name that a spreadsheet would run as a formula gets a `'` before it.
+  begins with `ORES`, or it has a zero byte in its first 4,096. Without `--out`, no file is written.
+- In either CSV, a name that a spreadsheet would run as a formula gets a `'` before it.
+- In the CSV of rates, only names are ever in quotes. If no sample has a sum, it's just the header.
+- With `--csv`, rules 3 and 4 are kept on standard error. Before the table is printed, it gets a
+  line for each measurement that's set aside and each rate that may be too low. If those lines can't
+  be written, the table isn't either, and the exit code is 3.
+- `--out /dev/stdout` puts the sums on standard output even with `--csv`, ahead of the rates.
