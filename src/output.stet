@@ -1,4 +1,4 @@
-// The summed spectra as CSV, and the report that the chemist reads.
+// The summed spectra and the rates as CSV, and the report that the chemist reads.
 import csv
 import unicode { Align }
 import ./combine { Combined, Outcome }
@@ -7,7 +7,7 @@ import ./net_rates { Correction, NetCounts }
 import ./rates { Window, count_falling_short, rate_in }
 import ./runs { RunId }
 import ./selection { Reason, Reference }
-import ./sums { Sum, Tally }
+import ./sums { Sum }
 
 pub fn write_spectra<E>(combined: Combined, add: fn([u8]) fails E) {
   var writer = csv.Writer.for_people(',', line_ending: :lf)
@@ -113,18 +113,17 @@ fn sum_table(combined: Combined) -> Text {
 fn rate_table(combined: Combined, windows: [Window]) -> Text {
   rows = combined.samples().flat_map(sample => windows.map(window => {
     sum = combined.sums[sample]
-    rate = rate_in(window, sum)
-    cells([
-      sample,
-      window.name,
-      "{kev_text(window.low)}-{kev_text(window.high)}",
-      "{rate.counts}",
-      rate.per_second_text(),
-      rate.uncertainty_text(),
-    ]) + warning_cells(window, sum)
+    cells([sample, window.name, "{kev_text(window.low)}-{kev_text(window.high)}"])
+      + rate_cells(window, sum)
+      + warning_cells(window, sum)
   }))
 
   laid_out(["Sample", "Window", "keV", "Counts", "Per live s", "+/-"], rows, numbers: 3)
+}
+
+fn rate_cells(window: Window, sum: Sum) -> List<Text> {
+  rate = rate_in(window, sum)
+  ["{rate.counts}", rate.per_second_text(), rate.uncertainty_text()]
 }
 
 fn warning_cells(window: Window, sum: Sum) -> List<Text> {
@@ -137,20 +136,21 @@ fn warning_cells(window: Window, sum: Sum) -> List<Text> {
 
 fn net_table(combined: Combined, corrections: [Correction]) -> Text {
   rows = combined.samples().flat_map(sample => corrections.map(correction => {
-    tally = combined.sums[sample].tallies[correction.spans()]
-    cells([sample, correction.target.window.name, "{tally.used}", seconds_text(tally.live_ms)])
-      + net_cells(correction, tally)
+    cells([sample, correction.target.window.name])
+      + net_cells(correction, combined.sums[sample], no_figure: "-")
   }))
 
   figures = cells(["Background", "Overlap", "Net", "+/-", "Limit"])
   laid_out(cells(["Sample", "Window", "Used", "Live s"]) + figures, rows, numbers: 7)
 }
 
-fn net_cells(correction: Correction, tally: Tally) -> List<Text> {
-  if tally.used == 0 { return ["-", "-", "-", "-", "-", "not covered"] }
+fn net_cells(correction: Correction, sum: Sum, no_figure: Text) -> List<Text> {
+  tally = sum.tallies[correction.spans()]
+  used = cells(["{tally.used}", seconds_text(tally.live_ms)])
+  if tally.used == 0 { return used + List.filled(5, no_figure) + ["not covered"] }
 
   NetCounts { background, overlap, net } = correction.net_counts(tally)
-  [
+  used + [
     background.per_second_text(tally.live_ms),
     overlap.per_second_text(tally.live_ms),
     net.per_second_text(tally.live_ms),
@@ -158,6 +158,40 @@ fn net_cells(correction: Correction, tally: Tally) -> List<Text> {
     net.limit_text(tally.live_ms),
     net.verdict().description,
   ]
+}
+
+const rates_header = "sample,window,from_kev,to_kev,summed,live_seconds,counts,rate,rate_sd,"
+  + "net_used,net_live_seconds,background,overlap,net,net_sd,limit,verdict\n"
+
+// The report's rates and net rates, as one table for a database.
+pub fn rates_csv(combined: Combined, windows: [Window], corrections: [Correction]) -> Text {
+  by_window = Map.of(corrections, correction => (correction.target.window, correction))
+  var text = rates_header
+  for sample in combined.samples() {
+    for window in windows {
+      figures = figure_cells(window, by_window.get(window), combined.sums[sample])
+      text.add("{names_csv(sample, window.name)},{figures.join(",")}\n")
+    }
+  }
+
+  text
+}
+
+// Only the names go through the writer. It would quote a whole row for one negative number or odd
+// name, and a database may take "" for a text where it expects a number or nothing.
+fn names_csv(sample: Str, window: Str) -> Text {
+  var writer = csv.Writer.for_people(',', line_ending: :lf)
+  writer.write_row([sample, window])
+  writer.take_text().trim_suffix("\n")
+}
+
+fn figure_cells(window: Window, correction: read Correction?, sum: Sum) -> List<Text> {
+  ends = cells([kev_text(window.low), kev_text(window.high)])
+  gross = ends + ["{sum.members.size}", seconds_text(sum.live_ms)] + rate_cells(window, sum)
+  match correction {
+    some(own) => gross + net_cells(own, sum, no_figure: "")
+    none => gross + List.filled(8, "")
+  }
 }
 
 fn cells(take row: List<Text>) -> List<Text> { row }
