@@ -194,6 +194,29 @@ fn figure_cells(window: Window, correction: read Correction?, sum: Sum) -> List<
   }
 }
 
+// What the report says of a measurement that's set aside or a rate that may be too low, for which
+// the CSV of rates has no cells.
+pub fn warnings(combined: Combined, windows: [Window]) -> List<Text> {
+  var lines = List<Text>()
+  for outcome in combined.outcomes {
+    if outcome.decision is :set_aside(_) { lines.push(outcome_warning(outcome)) }
+  }
+
+  for sample in combined.samples() {
+    for window in windows {
+      for mark in warning_cells(window, combined.sums[sample]) {
+        lines.push("{sample}: the rate in {window} {mark}")
+      }
+    }
+  }
+
+  lines
+}
+
+fn outcome_warning(outcome: Outcome) -> Text {
+  "{outcome.sample}: {outcome.id} was {decision_text(outcome)}"
+}
+
 fn cells(take row: List<Text>) -> List<Text> { row }
 
 // The last `numbers` columns are aligned to the right.
