@@ -27,6 +27,7 @@ claim before io.with_stdout(_) { io.read never failed and ore_file.decode never 
 data Options {
   files: Files,                   // the .ore files to combine
   out: cli.File?,                 // save the summed spectra in this CSV file
+  csv: Bool,                      // print the rates as one CSV table, in place of the report
   windows: List<Window>,          // report a rate between two energies in keV, as in Fe=6.2:6.6
   bands: List<Window>,            // give a window a band that's free of lines, as in Fe=5.8:6
   overlaps: List<Overlap>,        // take off a share of another window's net, as in Zn=Cu:0.03
@@ -135,6 +136,15 @@ fn save_spectra(out: Path, combined: Combined) {
   io.save_or_print(out, add => output.write_spectra(combined, add))
 }
 
+// The lines aren't logged, since a log may lose one or cut it short, and not say so.
+fn warn(lines: [Text]) {
+  for line in lines {
+    if Stderr.write("orespec: {line}\n") is :failed(_) {
+      fail output_failed("the warnings are incomplete")
+    }
+  }
+}
+
 fn read_catalog(files: [cli.File]) -> Catalog {
   claim if succeeds { io.read never failed and ore_file.decode never failed }
 
@@ -195,6 +205,10 @@ fn run(options: Options) -> Status {
     }
   }
 
+  if options.csv and options.windows.is_empty() {
+    fail bad_input("--csv needs at least one --window")
+  }
+
   check_inside("window", options.windows, options.grid())
   check_inside("band", options.bands, options.grid())
   corrections = options.corrections() catch BadCorrection(bad) { fail bad_input(bad.message) }
@@ -226,7 +240,13 @@ fn run(options: Options) -> Status {
     }
   }
 
-  report = output.report(combined, options.windows, excluded, corrections)
+  if options.csv { warn(output.warnings(combined, options.windows)) }
+  report = if options.csv {
+    output.rates_csv(combined, options.windows, corrections)
+  } else {
+    output.report(combined, options.windows, excluded, corrections)
+  }
+
   io.with_stdout(add => add(report)) catch e {
     fail output_failed("the report is incomplete: {e.unquoted()}")
   }

@@ -9,9 +9,9 @@ sys.path.insert(0, os.path.join(os.path.dirname(__file__), "..", "examples"))
 import simulate
 
 
-def run(*arguments, stdout=subprocess.PIPE):
+def run(*arguments, stdout=subprocess.PIPE, stderr=subprocess.PIPE):
     command = [os.environ["PROGRAM"], "monday.ore", *arguments]
-    return subprocess.run(command, stdout=stdout, stderr=subprocess.PIPE, text=True, timeout=30)
+    return subprocess.run(command, stdout=stdout, stderr=stderr, text=True, timeout=30)
 
 
 simulate.write_monday()
@@ -40,3 +40,9 @@ assert (piping.communicate(timeout=30)[0], piping.returncode) == (report, 1)
 if os.path.exists("/dev/full"):
     ran = run(stdout=open("/dev/full", "w"))
     assert ran.returncode == 3 and "the report is incomplete" in ran.stderr, ran
+    ran = run("--csv", "-w", "Fe=6.2:6.6", stdout=open("/dev/full", "w"))
+    assert ran.returncode == 3 and "the report is incomplete" in ran.stderr, ran
+
+    # Rates aren't printed without the warnings that go with them.
+    ran = run("--csv", "-w", "Fe=6.2:6.6", stderr=open("/dev/full", "w"))
+    assert (ran.returncode, ran.stdout) == (3, ""), ran
