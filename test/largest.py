@@ -31,6 +31,11 @@ def check(file, channels, gain, measurements, are_copies=False):
     saved = sum(int(row["counts"]) for row in csv.DictReader(open("sums.csv")))
     assert saved == total, saved
 
+    if are_copies:
+        command = [os.environ["PROGRAM"], *arguments, "--csv", "-w", "W=1:2"]
+        ran = subprocess.run(command, capture_output=True, timeout=30)
+        assert (ran.returncode, ran.stderr.count(b"the same counts")) == (1, measurements)
+
 
 def check_net_rates(samples, others):
     """Every channel is full, so each net is 0. No two weights have the same denominator."""
@@ -45,9 +50,11 @@ def check_net_rates(samples, others):
         arguments += f"-w W{n}=400:600 -b W{n}=0:399.{n:08}1 -b W{n}=600.{n:08}7:1000".split()
         arguments += [f"--overlap=W0=W{n}:9.999999"] if n > 0 else []
 
-    ran = subprocess.run([os.environ["PROGRAM"], *arguments], capture_output=True, timeout=30)
-    assert ran.returncode == 0, ran.stderr
-    assert ran.stdout.count(b"not detected") == samples * (others + 1)
+    for form in [[], ["--csv"]]:
+        command = [os.environ["PROGRAM"], *arguments, *form]
+        ran = subprocess.run(command, capture_output=True, timeout=30)
+        assert ran.returncode == 0, ran.stderr
+        assert ran.stdout.count(b"not detected") == samples * (others + 1)
 
 
 check("wide.ore", channels=65_536, gain=0.001, measurements=300)

@@ -3,6 +3,7 @@
 
 The proofs stop at the values in memory, so this checks the numbers that are written. Each day's
 runs are dealt into several files, with copies and conflicts, and the files are named in two orders.
+What --csv prints is compared with the report for the same files and options.
 """
 import collections
 import csv
@@ -198,11 +199,42 @@ def parsed(rows):
     return [[Fraction(c) if c.replace(".", "", 1).isdigit() else c for c in row] for row in rows]
 
 
+def as_csv(report):
+    """Returns the rows and the warnings that --csv should give in place of this report."""
+    tables = [[row.split() for row in table.splitlines()[1:]] for table in report.split("\n\n")]
+    _, outcomes, sums, rates, *net_table = tables
+    summed = {row[0]: row[1:3] for row in sums}
+    nets = {
+        (row[0], row[1]): [*("" if cell == "-" else cell for cell in row[2:9]), " ".join(row[9:])]
+        for table in net_table for row in table
+    }
+    rows, warnings = [], []
+    for sample, run, *words in outcomes:
+        if words[0] != "summed":
+            warnings.append(f"orespec: {sample}: {run} was {' '.join(words)}")
+
+    for sample, name, ends, counts, rate, noise, *mark in rates:
+        low, high = ends.split("-")
+        net = nets.get((sample, name), [""] * 8)
+        rows.append([sample, name, low, high, *summed[sample], counts, rate, noise, *net])
+        if mark:
+            warnings.append(f"orespec: {sample}: the rate in {name}={low}:{high} {' '.join(mark)}")
+
+    return rows, warnings
+
+
 def run_program(files, options):
     command = [os.environ["PROGRAM"], *files, "-o", "sums.csv", "--max-shift=0.6", *options.split()]
     ran = subprocess.run(command, capture_output=True, text=True)
     assert ran.stderr == "", ran
-    return ran.returncode, ran.stdout, open("sums.csv").read()
+    saved = open("sums.csv").read()
+
+    os.remove("sums.csv")
+    with_csv = subprocess.run([*command, "--csv"], capture_output=True, text=True)
+    assert (with_csv.returncode, open("sums.csv").read()) == (ran.returncode, saved), with_csv
+    rows = [line.split(",") for line in with_csv.stdout.splitlines()[1:]]
+    assert (rows, with_csv.stderr.splitlines()) == as_csv(ran.stdout), with_csv
+    return ran.returncode, ran.stdout, saved
 
 
 def check_day(seed):
