@@ -205,6 +205,13 @@ fn run(options: Options) -> Status {
     }
   }
 
+  // There's no CSV of rates until the warnings about those same rates have been written.
+  claim before output.rates_csv(tabled, tabled_windows, _) {
+    any output.warnings(combined, windows) returned lines {
+      identical(combined, tabled) and windows == tabled_windows and warn(lines) returned _
+    }
+  }
+
   if options.csv and options.windows.is_empty() {
     fail bad_input("--csv needs at least one --window")
   }

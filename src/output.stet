@@ -186,6 +186,8 @@ fn names_csv(sample: Str, window: Str) -> Text {
 }
 
 fn figure_cells(window: Window, correction: read Correction?, sum: Sum) -> List<Text> {
+  claim result.size == 15
+
   ends = cells([kev_text(window.low), kev_text(window.high)])
   gross = ends + ["{sum.members.size}", seconds_text(sum.live_ms)] + rate_cells(window, sum)
   match correction {
@@ -197,20 +199,40 @@ fn figure_cells(window: Window, correction: read Correction?, sum: Sum) -> List<
 // What the report says of a measurement that's set aside or a rate that may be too low, for which
 // the CSV of rates has no cells.
 pub fn warnings(combined: Combined, windows: [Window]) -> List<Text> {
-  var lines = List<Text>()
-  for outcome in combined.outcomes {
-    if outcome.decision is :set_aside(_) { lines.push(outcome_warning(outcome)) }
+  claim every outcome in combined.outcomes {
+    if outcome.decision is :set_aside(_) { result.has(outcome_warning(outcome)) }
   }
 
-  for sample in combined.samples() {
-    for window in windows {
-      for mark in warning_cells(window, combined.sums[sample]) {
-        lines.push("{sample}: the rate in {window} {mark}")
-      }
+  claim every sample, sum in combined.sums {
+    every window in windows {
+      if rate_warning(sample, window, sum) is some(line) { result.has(line) }
     }
   }
 
+  var lines =
+    combined.outcomes.filter(outcome => outcome.decision is :set_aside(_)).map(outcome_warning)
+  samples = combined.samples()
+  for n, sample in samples {
+    invariant every done in samples[..n] {
+      every window in windows {
+        if rate_warning(done, window, combined.sums[done]) is some(line) { lines.has(line) }
+      }
+    }
+
+    lines += windows.filter_map(window => rate_warning(sample, window, combined.sums[sample]))
+  }
+
   lines
+}
+
+fn rate_warning(sample: Str, window: Window, sum: Sum) -> Text? {
+  // A rate has no warning just if its window was covered for all of its live time.
+  claim (result is none) == every _, member in sum.members {
+    member.span.low <= window.low and window.high <= member.span.high
+  }
+
+  [mark] = warning_cells(window, sum) else return none
+  "{sample}: the rate in {window} {mark}"
 }
 
 fn outcome_warning(outcome: Outcome) -> Text {
