@@ -62,7 +62,10 @@ proof fn heights_are_in_line(line: Straight, window: Window, below: Window, abov
   claim line.share(below, above, window) + line.share(above, below, window)
     == line.area(window) * distance(below, above)
 
+  // Both sides have the window's width as a factor.
   area_is_width_times_height(line, window)
+
+  // What's left says that the three heights lie on one line.
   prove distance(window, above) * line.height(below) + distance(window, below) * line.height(above)
     == line.height(window) * distance(below, above)
 }
