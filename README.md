@@ -3,8 +3,8 @@
 Combines repeated X-ray measurements of ore samples. It finds the known peaks in each reference,
 corrects each measurement's energy scale, moves its counts onto common channels and sums them by
 sample. It saves the sums as CSV, and reports counts per live second in the windows that you choose.
-It can take off background and overlapping lines, and say whether an element is detected.
-FORMAT.md describes the binary files that it reads.
+It can take off background and overlapping lines, and say whether an element is detected, and it can
+print the rates as CSV for a database. FORMAT.md describes the binary files that it reads.
 
 ## Running it
 
@@ -33,16 +33,16 @@ counts outside them. `--start`, `--step` and `--channels` choose the channels, w
 2,048 of 0.02 keV from 0. They never change a rate, which is taken from each measurement's own
 corrected channels, but a window has to lie inside them.
 
-The CSV doesn't mark channels that some measurements didn't reach, and gives the whole live time for
-them too. Each measurement is rounded to whole counts by itself, so very many faint runs can make
-false spikes that are one channel wide.
+sums.csv doesn't mark channels that some measurements didn't reach, and gives the whole live time
+for them too. Each measurement is rounded to whole counts by itself, so very many faint runs can
+make false spikes that are one channel wide.
 
 | Exit code | Meaning |
 |-|-|
 | 0 | Every measurement was summed. |
 | 1 | The results were written, but some measurements were set aside, as two are in this example. |
 | 2 | An option or a file was bad, and nothing was written. |
-| 3 | The sums or the report couldn't be written. |
+| 3 | The sums, the report, or the CSV of rates or its warnings couldn't be written. |
 
 ## Net rates
 
@@ -106,6 +106,47 @@ error isn't in `+/-` or the limit.
 - **A narrow band with only a few counts** can read low by chance, which lowers the limit too. If a
   window has about 10 counts of background, and its one band is a quarter as wide, an absent element
   is detected 4% of the time. If you can, make each band as wide as its window.
+
+## The rates as CSV
+
+With `--csv`, standard output holds one CSV table in place of the report. It needs at least one
+`--window`, and doesn't change what `--out` saves.
+
+    ./orespec monday.ore --csv -w Fe=6.2:6.6 -w Cu=7.85:8.25 \
+      -b Cu=7.2:7.6 -b Cu=9.2:9.6 > rates.csv
+
+rates.csv has a row for each row of the report's table of rates, in the same order:
+
+    sample,window,from_kev,to_kev,summed,live_seconds,counts,rate,rate_sd,net_used,net_live_seconds,background,overlap,net,net_sd,limit,verdict
+    core-17,Fe,6.2,6.6,2,93.000,84168,905.0323,3.1195,,,,,,,,
+    core-17,Cu,7.85,8.25,2,93.000,23443,252.0753,1.6464,2,93.000,4.6962,0.0000,247.3790,1.6551,0.8945,detected
+    core-18,Fe,6.2,6.6,2,93.000,37578,404.0645,2.0844,,,,,,,,
+    core-18,Cu,7.85,8.25,2,93.000,421,4.5269,0.2206,2,93.000,4.6828,0.0000,-0.1559,0.2783,0.8938,not detected
+
+| Columns | What they hold |
+|-|-|
+| `sample`, `window` | The sample's name and the window's |
+| `from_kev`, `to_kev` | The window's ends |
+| `summed`, `live_seconds` | How many of the sample's measurements were summed, and their live time |
+| `counts` | Their counts in the window |
+| `rate`, `rate_sd` | Those counts per live second, and that rate's `+/-` |
+| `net_used`, `net_live_seconds` | How many measurements the net rate used, and their live time |
+| `background`, `overlap`, `net`, `net_sd`, `limit` | The net rate's five figures, per live second. `net_sd` is its `+/-` |
+| `verdict` | "detected", "not detected", "too much taken off" or "not covered" |
+
+The last eight are empty for a window with no band, and the five figures are empty if the verdict is
+"not covered". Numbers are written as in the report. As in sums.csv, a name may be in quotes, and
+one that a spreadsheet would run as a formula gets a `'`, so `-80 mesh` is imported as `'-80 mesh`.
+
+**Read standard error before you import the table.** The table has no cell to say that a measurement
+was set aside, or that a rate may be too low, so each of those gets a line there. This example gives
+two, and exit code 1:
+
+    orespec: core-17: XRF1@2027-01-04T14:05:00Z was set aside: nearest reference XRF1@2027-01-04T14:00:00Z was rejected
+    orespec: core-18: XRF1@2027-01-04T14:10:00Z was set aside: nearest reference XRF1@2027-01-04T14:00:00Z was rejected
+
+A rate that may be too low changes no exit code, so a script has to look for those lines. To see why
+a reference was rejected, run the command again without `--csv`.
 
 ## Which measurements are summed
 
@@ -181,6 +222,14 @@ about results cover the runs of the program that give one.
 - The background from one band, the overlap, the variance, and rounding and printing the row are
   only tested.
 
+**The CSV of rates**
+- Its warnings have a line for every measurement that's set aside, and for every rate whose window
+  one of the summed measurements didn't cover. The table is made only after they've been passed on
+  to be written, with no failure. Their wording, and writing them to standard error, are only
+  tested.
+- Fifteen cells are made to follow each row's two names. What's in them, and that a reader finds
+  seventeen whatever the names hold, are only tested.
+
 **Which runs are used**
 - Every named file is read, and what's combined is just the runs that were decoded, less those
   excluded. The channels and limits are the ones in the options.
@@ -219,9 +268,11 @@ program runs. It isn't proved that the program never stops at one of those check
 
 Besides what's named above:
 - reading the command line, and the options' defaults;
-- that the CSV and the report show the right numbers, which test/plain_model.py compares with a
-  model in exact fractions;
+- that the saved sums and the report show the right numbers, which test/plain_model.py compares with
+  a model in exact fractions;
+- that `--csv` gives the report's figures, verdicts and warnings, and the same sums and exit code,
+  which that script checks on 500 drawn days;
 - that net rates match what a simulated detector was shown, and scatter as `+/-` says;
 - that good files give a result at all, and that exit codes 2 and 3 are given when they should be;
 - that the order of files doesn't matter;
-- that a crash leaves the old CSV or the new one.
+- that a crash leaves the old file of sums or the new one.
