@@ -106,6 +106,9 @@ error isn't in `+/-` or the limit.
 - **A narrow band with only a few counts** can read low by chance, which lowers the limit too. If a
   window has about 10 counts of background, and its one band is a quarter as wide, an absent element
   is detected 4% of the time. If you can, make each band as wide as its window.
+- **Very many faint runs** are each rounded by themselves, and `+/-` and the limit don't allow for
+  that. With 3,000 runs of about half a count in each channel, an absent element can be detected
+  more often than not. Fewer, longer runs avoid it.
 
 ## The rates as CSV
 
@@ -189,8 +192,8 @@ the scale unnoticed.
 
 ## How it's checked
 
-The proofs are about the values in memory, between reading the files and writing the text. Those
-about results cover the runs of the program that give one.
+The proofs are about the values in memory, after the files are read and before the text is written.
+They say what holds if the program gives a result, and not that it always gives one.
 
 ### Proved
 
@@ -200,55 +203,61 @@ about results cover the runs of the program that give one.
 - When a measurement is moved onto the common channels, the counts below each edge are within half
   a count of the exact figure, taking counts to be spread evenly across each original channel.
 - Each channel of a sum is its measurements' moved channels added together, each on the scale of
-  its own reference. So are its counts below and above. Each measurement is rounded by itself, so
-  the roundings can add up.
+  its own reference. So are its counts below and above.
 - A window's counts are each summed measurement's counts below its top less those below its bottom,
   each to the nearest count, added up. The common channels play no part in that. For a window of
   whole common channels, it's the same as those channels added up.
 - A rate is those counts divided by the total live time of the summed measurements, to the nearest
   0.0001. Writing out its digits, and its `+/-`, are only tested.
-- The check behind "may be too low" counts just the measurements in a sum that don't cover the
-  window. Printing the mark is only tested.
+- The number of summed measurements that don't cover a window is counted correctly. Printing the
+  mark "may be too low" is only tested.
+
+The half count is for each measurement, and not for a sum. Over many measurements, the roundings can
+add up, in a channel, a rate or a net rate.
 
 **Net rates**
-- The counts and live time that are kept for a net rate are those of just the sample's summed
-  measurements that cover the window, its bands, and each OTHER with its bands. A band's counts are
-  taken as a window's are. That each row is worked out from its own such counts is only tested.
+- The counts and live time for a net rate are gathered from just the sample's summed measurements
+  that cover the window, its bands, and each OTHER with its bands. A band's counts are taken as a
+  window's are.
 - If two bands' counts lie exactly on a straight background, however high or steep, the background
-  that's taken off is exactly what that line puts in the window.
+  that's worked out is exactly what it puts in the window. If the window holds nothing else, nothing
+  is left once it's taken off.
 - For the net and variance that were worked out, the verdict is "detected" just if the net is above
   the limit, and "too much taken off" just if it's below minus the limit. What's detected is more
   than nine counts, and more than three of its own standard deviations.
-- The background from one band, the overlap, the variance, and rounding and printing the row are
-  only tested.
+
+A net rate isn't proved from start to finish. These steps are only tested: giving each window the
+bands and overlaps that you named, using the right counts for each row, the background from one
+band, the overlap, the net itself, its variance, and rounding and printing the row.
 
 **The CSV of rates**
-- Its warnings have a line for every measurement that's set aside, and for every rate whose window
-  one of the summed measurements didn't cover. The table is made only after they've been passed on
-  to be written, with no failure. Their wording, and writing them to standard error, are only
-  tested.
-- Fifteen cells are made to follow each row's two names. What's in them, and that a reader finds
-  seventeen whatever the names hold, are only tested.
+- There's a warning for every measurement that's set aside, and for every rate whose window a summed
+  measurement didn't cover. No table is printed if the step that writes them reports a failure.
+  Their wording, and that they reach standard error, are only tested.
+- Each row has fifteen values besides its two names. That they're the right values, and that a CSV
+  reader finds seventeen cells whatever the names hold, are only tested.
 
 **Which runs are used**
 - Every named file is read, and what's combined is just the runs that were decoded, less those
   excluded. The channels and limits are the ones in the options.
 - The references that are judged are just the ones among those runs. One is accepted only if its
   copies agree, and the peaks that were found and the scale that was fitted pass the first three
-  checks above. The fourth, finding the peaks, fitting the scale, and that a good reference passes
-  are only tested.
+  checks above. The fourth check is only tested. So are finding the peaks, fitting the scale, and
+  that a good reference is accepted.
 - A measurement is summed if and only if the records with its detector and start time agree, its
   live time is possible, the nearest reference with its detector and calibration is accepted and
   within the time limit, it has no copy under another label, and its drift is within the limit. The
-  drift is that of the fitted scales.
+  drift is worked out from the fitted scales, and only at the reference's known lines. At energies
+  beyond those lines, the scale may have moved by much more than the limit.
 - A sum holds all its sample's accepted measurements, each once, and no others. None of them has the
-  counts and times of another measurement, unless it holds fewer than 1,000 counts.
+  same counts, real time and live time as another measurement that wasn't excluded, unless it holds
+  fewer than 1,000 counts.
 - Every measurement has an outcome, and one that's set aside has a reason that's true. Those whose
   outcome is "summed" are just the ones in the sums.
 - "The same counts" names the first of the other copies, and is given only if no earlier reason
   applies. "The scale moved" names the two references in order, and is given only if no other does.
-- The words for an outcome begin with "summed" or "set aside", and those for a verdict with
-  "accepted" or "rejected", to match. The rest of the report's text is only tested.
+- The report's words for a measurement rightly begin with "summed" or "set aside", and those for a
+  reference with "accepted" or "rejected". The rest of its text is only tested.
 - Once the results are written, the exit code is 0 if every outcome is "summed", and otherwise 1.
 
 **Files**
