@@ -376,7 +376,7 @@ test "the drift may be as much as --max-drift, which is 0.03 keV by default" wit
   })
 }
 
-test "a rejected reference doesn't hide a jump, but --max-age can" with scenarios {
+test "a rejected reference doesn't hide a jump, even if it's the last in --max-age" with scenarios {
   with_files(() => {
     write_file("shut.ore", file_of([
       lab_reference(0, 21),
@@ -404,6 +404,7 @@ test "a rejected reference doesn't hide a jump, but --max-age can" with scenario
     }
 
     expect run_command("shut.ore --max-age 1h -w Fe=6.2:6.6") == CommandResult {
+      exit_code: 1,
       stdout: """
         Reference                  Verdict
         XRF1@2021-02-01T06:00:00Z  accepted: offset -100.0 eV, gain 100.0000 eV
@@ -411,16 +412,75 @@ test "a rejected reference doesn't hide a jump, but --max-age can" with scenario
         XRF1@2021-02-01T07:20:00Z  accepted: offset 200.0 eV, gain 100.0000 eV
 
         Sample  Measurement                Outcome
-        core-1  XRF1@2021-02-01T06:11:00Z  summed using XRF1@2021-02-01T06:00:00Z
+        core-1  XRF1@2021-02-01T06:11:00Z  set aside: reference XRF1@2021-02-01T06:46:00Z on its other side was rejected
 
         Sample  Summed  Live s  Below  Inside  Above  Total
-        core-1       1  10.000      0    9400      0   9400
 
-        Sample  Window  keV      Counts  Per live s     +/-
-        core-1  Fe      6.2-6.6    9400    940.0000  9.6954
+        Sample  Window  keV  Counts  Per live s  +/-
 
         """,
     }
+  })
+}
+
+test "a jump that's so large that the next reference is rejected is caught too" with scenarios {
+  with_files(() => {
+    write_file("jumped.ore", file_of([
+      lab_reference(0, 20),
+      lab_reference(80, 16),
+      core(8, 63, [4392, 4608]),
+      core(9, 63, [4402, 4608]),
+      core(11, 63, [4412, 4608]),
+      core(35, 59, [4422, 4608]),
+      core(56, 59, [4432, 4608]),
+    ]))
+
+    expect run_command("jumped.ore -w Fe=6.2:6.6") == CommandResult {
+      exit_code: 1,
+      stdout: """
+        Reference                  Verdict
+        XRF1@2021-02-01T06:00:00Z  accepted: offset 0.0 eV, gain 100.0000 eV
+        XRF1@2021-02-01T07:20:00Z  rejected: no clear peak near 2.1 keV
+
+        Sample  Measurement                Outcome
+        core-1  XRF1@2021-02-01T06:08:00Z  summed using XRF1@2021-02-01T06:00:00Z
+        core-1  XRF1@2021-02-01T06:09:00Z  summed using XRF1@2021-02-01T06:00:00Z
+        core-1  XRF1@2021-02-01T06:11:00Z  set aside: reference XRF1@2021-02-01T07:20:00Z on its other side was rejected
+        core-1  XRF1@2021-02-01T06:35:00Z  set aside: reference XRF1@2021-02-01T07:20:00Z on its other side was rejected
+        core-1  XRF1@2021-02-01T06:56:00Z  set aside: nearest reference XRF1@2021-02-01T07:20:00Z was rejected
+
+        Sample  Summed  Live s  Below  Inside  Above  Total
+        core-1       2  20.000      0   18010      0  18010
+
+        Sample  Window  keV      Counts  Per live s     +/-
+        core-1  Fe      6.2-6.6   18010    900.5000  6.7101
+
+        """,
+    }
+
+    expect run_command("jumped.ore --max-shift 0.2 --max-drift 0.0275 -w Fe=6.2:6.6")
+      == CommandResult {
+        exit_code: 1,
+        stdout: """
+          Reference                  Verdict
+          XRF1@2021-02-01T06:00:00Z  accepted: offset 0.0 eV, gain 100.0000 eV
+          XRF1@2021-02-01T07:20:00Z  rejected: no clear peak near 2.1 keV
+
+          Sample  Measurement                Outcome
+          core-1  XRF1@2021-02-01T06:08:00Z  summed using XRF1@2021-02-01T06:00:00Z
+          core-1  XRF1@2021-02-01T06:09:00Z  summed using XRF1@2021-02-01T06:00:00Z
+          core-1  XRF1@2021-02-01T06:11:00Z  summed using XRF1@2021-02-01T06:00:00Z
+          core-1  XRF1@2021-02-01T06:35:00Z  set aside: reference XRF1@2021-02-01T07:20:00Z on its other side was rejected
+          core-1  XRF1@2021-02-01T06:56:00Z  set aside: nearest reference XRF1@2021-02-01T07:20:00Z was rejected
+
+          Sample  Summed  Live s  Below  Inside  Above  Total
+          core-1       3  30.000      0   27030      0  27030
+
+          Sample  Window  keV      Counts  Per live s     +/-
+          core-1  Fe      6.2-6.6   27030    901.0000  5.4803
+
+          """,
+      }
   })
 }
 
