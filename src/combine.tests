@@ -51,17 +51,24 @@ fn run_in(slot: Slot, kind: Kind) -> Run {
 }
 
 // The slots of sample A that should be summed. Two slots are within eight hours, and three aren't.
+// A rejected reference on the other side gives a drift of at least a third of 0.25 keV.
 fn model(records: [(Slot, Kind)]) -> List<Int> {
   kinds = List.filled_by(12, slot => records.filter(r => r.0 == slot).map(r => r.1))
   var summed = List<Int>()
   for slot, here in kinds {
     if here.is_empty() or here.any(kind => kind != :first_sample) { continue }
-    for step in [-1, 1, -2, 2] {
-      there = kinds.get(slot + step) else continue
-      if not there.any(kind => kind is :good_reference | :bad_reference) { continue }
-      if there.all(kind => kind == :good_reference) { summed.push(slot) }
-      break
+
+    var are_accepted = List<Bool>()
+    for side in [-1, 1] {
+      for step in [1, 2] {
+        there = kinds.get(slot + side * step) else continue
+        if not there.any(kind => kind is :good_reference | :bad_reference) { continue }
+        are_accepted.push(there.all(kind => kind == :good_reference))
+        break
+      }
     }
+
+    if are_accepted.has(true) and not are_accepted.has(false) { summed.push(slot) }
   }
 
   summed

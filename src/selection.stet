@@ -122,11 +122,14 @@ spec fn Reference.is_usable(self, run: Run, references: [Reference], policy: Pol
     }
 }
 
-// Whether this is an accepted reference within the time limit, on the run's other side from `used`.
-spec fn Reference.is_across(self, run: Run, used: RunId, policy: Policy) -> Bool {
+// Which references count, on a measurement's other side.
+type Among = all | accepted
+
+// Whether this is a reference within the time limit, on the run's other side from `used`.
+spec fn Reference.is_across(self, run: Run, used: RunId, among: Among, policy: Policy) -> Bool {
   (here, measured) = (@id.started, run.id.started)
   @could_serve(run)
-    and @verdict is :accepted(_)
+    and (among == :all or @verdict is :accepted(_))
     and (here - measured).abs() <= policy.max_age
     and (used.started < measured < here or here < measured < used.started)
 }
@@ -135,11 +138,12 @@ spec fn Reference.is_nearest_across(
   self,
   run: Run,
   used: RunId,
+  among: Among,
   references: [Reference],
   policy: Policy,
 ) -> Bool {
-  @is_across(run, used, policy) and every other in references {
-    not (other.is_across(run, used, policy) and is_nearer(other.id, @id, run))
+  @is_across(run, used, among, policy) and every other in references {
+    not (other.is_across(run, used, among, policy) and is_nearer(other.id, @id, run))
   }
 }
 
@@ -156,6 +160,15 @@ spec fn Reference.drifts_too_far(self, other: Reference, run: Run, limit: Width)
     (placed - line.units * from.gain.units).abs() * elapsed
       > limit.units * from.gain.units * between
   }
+}
+
+// Whether this reference is rejected, and the run's share of a movement of `max_shift` from `used`
+// to here would be over the limit.
+spec fn Reference.may_hide_a_jump(self, run: Run, used: RunId, policy: Policy) -> Bool {
+  elapsed = (used.started - run.id.started).abs().ms()
+  between = (used.started - @id.started).abs().ms()
+  @verdict is not :accepted(_)
+    and policy.tolerances.max_shift.units * elapsed > policy.max_drift.units * between
 }
 
 // `first_copy` is the first of the other measurements that have this one's counts.
@@ -176,12 +189,22 @@ pub fn decide(run: Run, first_copy: RunId?, references: [Reference], policy: Pol
   // If there's an accepted reference on its other side, the drift toward the nearest such one is
   // within the limit.
   claim if result is :summed(id, scale) {
-    (every other in references { not other.is_across(run, id, policy) }) or any used in references {
-      used.id == id and used.verdict == :accepted(scale) and any other in references {
-        other.is_nearest_across(run, id, references, policy)
-          and not used.drifts_too_far(other, run, policy.max_drift)
+    (every other in references { not other.is_across(run, id, :accepted, policy) })
+      or any used in references {
+        used.id == id and used.verdict == :accepted(scale) and any other in references {
+          other.is_nearest_across(run, id, :accepted, references, policy)
+            and not used.drifts_too_far(other, run, policy.max_drift)
+        }
       }
-    }
+  }
+
+  // If the nearest one there is rejected, it's too far off for a jump to count.
+  claim if result is :summed(id, _) {
+    (every other in references { not other.is_across(run, id, :all, policy) })
+      or any other in references {
+        other.is_nearest_across(run, id, :all, references, policy)
+          and not other.may_hide_a_jump(run, id, policy)
+      }
   }
 
   // No nearer reference is passed over, even a rejected one.
@@ -208,7 +231,7 @@ pub fn decide(run: Run, first_copy: RunId?, references: [Reference], policy: Pol
       :same_counts(id) => first_copy == id
       :scale_moved(earlier, later) => any used in references {
         used.is_usable(run, references, policy) and any other in references {
-          other.is_nearest_across(run, used.id, references, policy)
+          other.is_nearest_across(run, used.id, :accepted, references, policy)
             and used.drifts_too_far(other, run, policy.max_drift)
             and earlier.started < later.started
             and ((earlier, later) == (used.id, other.id) or (earlier, later) == (other.id, used.id))
@@ -274,8 +297,9 @@ fn nearest_across(
   policy: Policy,
 ) -> read Reference? {
   claim match result {
-    some(found) => references.has(found) and found.is_nearest_across(run, used, references, policy)
-    none => every other in references { not other.is_across(run, used, policy) }
+    some(found) =>
+      references.has(found) and found.is_nearest_across(run, used, :accepted, references, policy)
+    none => every other in references { not other.is_across(run, used, :accepted, policy) }
   }
 
   measured = run.id.started

@@ -159,3 +159,23 @@ test "a measurement is summed just when its scale is right to 0.03 keV" (
   decision = decided([first.reference_at(600 - since), last.reference_at(600 + until)])
   expect if decision is :summed(_, _) { error < 0.031 } else { error > 0.029 }
 }
+
+type JumpEv = Int where 0 <= it <= 1000
+
+// A jump of more than 250 eV has the reference beyond it rejected.
+test "a larger jump is never summed where a smaller one is set aside" (
+  jumps: [JumpEv; 2],
+  times: [Minutes; 2],
+  is_earlier: Bool,
+  is_down: Bool,
+) {
+  side = if is_earlier { -1 } else { 1 }
+  (near, far) = (min(times[0], times[1]), max(times[0], times[1]) + 1)
+  are_summed = jumps.sorted().map(ev => {
+    offset = Kev.units(ev * if is_down { -1_000_000 } else { 1_000_000 })
+    decided([reference_at(600 - side * near), reference_at(600 + side * far, offset)])
+      is :summed(_, _)
+  })
+
+  expect are_summed[0] or not are_summed[1]
+}

@@ -22,6 +22,7 @@ import simulate
 Run = collections.namedtuple("Run", "detector minute sample live_ms counts scale")
 CHANNELS = 130
 SPIKES = [10, 120]
+MAX_SHIFT = Fraction(6, 10)
 
 
 def nearest(value):
@@ -101,7 +102,15 @@ def scale_for(run, runs, max_drift):
 
     across = [one for one in references if (one.minute < run.minute) != (best.minute < run.minute)]
     other = min(filter(is_usable, across), key=distance, default=None)
-    return None if other and drift(run, best, other) > max_drift else best.scale
+    if other and drift(run, best, other) > max_drift:
+        return None
+
+    other = min(across, key=distance, default=None)
+    if other and abs(other.minute - run.minute) <= 480 and not is_usable(other):
+        if MAX_SHIFT * abs(run.minute - best.minute) / abs(other.minute - best.minute) > max_drift:
+            return None
+
+    return best.scale
 
 
 def covers(run, scales, window):
@@ -224,7 +233,8 @@ def as_csv(report):
 
 
 def run_program(files, options):
-    command = [os.environ["PROGRAM"], *files, "-o", "sums.csv", "--max-shift=0.6", *options.split()]
+    options += f" -o sums.csv --max-shift {kev(MAX_SHIFT)}"
+    command = [os.environ["PROGRAM"], *files, *options.split()]
     ran = subprocess.run(command, capture_output=True, text=True)
     assert ran.stderr == "", ran
     saved = open("sums.csv").read()
@@ -270,8 +280,8 @@ def check_day(seed):
     assert len(outcomes) == len({run[:3] for run in runs if run.sample}), seed
     called_summed = collections.Counter(row[0] for row in outcomes if row[2] == "summed")
     assert called_summed == {row[0]: row[1] for row in sums}, seed
-    moved, copies = report.count("the scale moved"), report.count("the same counts")
-    return collections.Counter(sums=len(sums), moved=moved, copies=copies)
+    phrases = ["the scale moved", "the same counts", "its other side"]
+    return collections.Counter({phrase: report.count(phrase) for phrase in phrases}, sums=len(sums))
 
 
 def random_corrections(rng):
@@ -333,7 +343,7 @@ def check_net_rates(seed):
 
 
 checked = sum(map(check_day, range(300)), collections.Counter())
-assert checked["sums"] > 300 and checked["moved"] > 20 and checked["copies"] > 20, checked
+assert checked["sums"] > 300 and len(checked) == 4 and min(checked.values()) > 20, checked
 
 checked = sum(map(check_net_rates, range(200)), collections.Counter())
 assert len(checked) == 6 and min(checked.values()) > 50, checked
