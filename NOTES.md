@@ -31,7 +31,7 @@
 - A measurement that matches any version of a run whose copies differ has the same counts as that
   run. One that matches a reference, or has more channels than the other, even empty ones, doesn't.
 - If several reasons apply, the first of these is given: its copies differ, its live time, its
-  nearest reference, the same counts, and a moved scale.
+  nearest reference, the same counts, a moved scale, and a rejected reference on its other side.
 - A measurement whose live time is zero, or above its real time, is set aside. A reference's live
   time isn't used.
 - Where a channel is as wide as a peak, a peak that's split about evenly between two channels isn't
@@ -39,8 +39,8 @@
 - The time between runs is taken between their starts. Of two references that are equally near, the
   earlier is used. A reference may be in any of the files.
 - If the nearest reference is rejected, a measurement is set aside even when a good one is further
-  away, since the rejection may mean that the scale jumped. On the other side, a rejected one is
-  passed over.
+  away, since the rejection may mean that the scale jumped.
+- A reference whose copies differ counts as rejected on a measurement's other side too.
 - A drift is worked out exactly from the fitted scales, and not from the report's rounded figures.
 - Sample names are compared exactly, so `core-17` and `Core-17` are two samples.
 - A sample whose measurements were all set aside has no sum and no rates.

@@ -175,8 +175,15 @@ nearest accepted one on its other side in time, if one with its detector and cal
 - The *drift* is the movement, times the measurement's time from its reference, divided by the time
   between the two references. It may be at most `--max-drift` (0.03 keV).
 
-The files can't say when a scale moved, so a jump close in time to a reference can still pass. So
-can any jump, if there's no such reference on the other side.
+A large jump gets a reference rejected. So if the nearest such reference on the other side is a
+rejected one, that counts as a movement of `--max-shift`, and the drift from it has the same limit.
+If you know that it was rejected for another cause, such as a closed shutter, `--exclude` it.
+
+The files can't say when a scale moved, or how far it had at a rejected reference. These still pass:
+- A jump close in time to the reference that's used. With a rejected one on the other side, that's
+  a jump of any size, for a measurement in the nearest 12% of the time between them, by default.
+- Any jump, if there's no reference on the other side within `--max-age`.
+- A scale that moves and comes back between two references.
 
 A reference is accepted if:
 - it lists at least two known lines;
@@ -246,8 +253,8 @@ band, the overlap, the net itself, its variance, and rounding and printing the r
   that a good reference is accepted.
 - A measurement is summed if and only if the records with its detector and start time agree, its
   live time is possible, the nearest reference with its detector and calibration is accepted and
-  within the time limit, it has no copy under another label, and its drift is within the limit. The
-  drift is worked out from the fitted scales, and only at the reference's known lines. At energies
+  within the time limit, it has no copy under another label, and its drift is within the limit, both
+  toward an accepted reference on its other side and toward a rejected one. The drift is worked out from the fitted scales, and only at the reference's known lines. At energies
   beyond those lines, the scale may have moved by much more than the limit.
 - A sum holds all its sample's accepted measurements, each once, and no others. None of them has the
   same counts, real time and live time as another measurement that wasn't excluded, unless it holds
@@ -255,7 +262,8 @@ band, the overlap, the net itself, its variance, and rounding and printing the r
 - Every measurement has an outcome, and one that's set aside has a reason that's true. Those whose
   outcome is "summed" are just the ones in the sums.
 - "The same counts" names the first of the other copies, and is given only if no earlier reason
-  applies. "The scale moved" names the two references in order, and is given only if no other does.
+  applies. "The scale moved" names the two references in order, and comes next. A rejected
+  reference on the other side is the nearest one there, and is given only if no other reason applies.
 - The report's words for a measurement rightly begin with "summed" or "set aside", and those for a
   reference with "accepted" or "rejected". The rest of its text is only tested.
 - Once the results are written, the exit code is 0 if every outcome is "summed", and otherwise 1.

@@ -90,6 +90,7 @@ fn reason_text(reason: Reason) -> Text {
     :rejected_reference(id) => "nearest reference {id} was rejected"
     :same_counts(id) => "it has the same counts as {id}"
     :scale_moved(earlier, later) => "the scale moved between {earlier} and {later}"
+    :rejected_across(id) => "reference {id} on its other side was rejected"
   }
 }
 

@@ -21,6 +21,7 @@ pub type Reason =
   | rejected_reference(RunId)
   | same_counts(RunId)
   | scale_moved(earlier: RunId, later: RunId)
+  | rejected_across(RunId)
 
 // Whether this is the verdict on one of the catalog's references.
 spec fn Reference.is_from(self, gathered: Catalog, policy: Policy) -> Bool {
@@ -162,6 +163,16 @@ spec fn Reference.drifts_too_far(self, other: Reference, run: Run, limit: Width)
   }
 }
 
+// Whether the drift from this reference is within the limit, toward the nearest accepted one on the
+// run's other side, if there is one.
+spec fn Reference.is_steady(self, run: Run, references: [Reference], policy: Policy) -> Bool {
+  (every other in references { not other.is_across(run, @id, :accepted, policy) })
+    or any other in references {
+      other.is_nearest_across(run, @id, :accepted, references, policy)
+        and not @drifts_too_far(other, run, policy.max_drift)
+    }
+}
+
 // Whether this reference is rejected, and the run's share of a movement of `max_shift` from `used`
 // to here would be over the limit.
 spec fn Reference.may_hide_a_jump(self, run: Run, used: RunId, policy: Policy) -> Bool {
@@ -186,19 +197,13 @@ pub fn decide(run: Run, first_copy: RunId?, references: [Reference], policy: Pol
 
   claim if result is :summed(_, _) { 0 < run.live_ms <= run.real_ms and first_copy is none }
 
-  // If there's an accepted reference on its other side, the drift toward the nearest such one is
-  // within the limit.
   claim if result is :summed(id, scale) {
-    (every other in references { not other.is_across(run, id, :accepted, policy) })
-      or any used in references {
-        used.id == id and used.verdict == :accepted(scale) and any other in references {
-          other.is_nearest_across(run, id, :accepted, references, policy)
-            and not used.drifts_too_far(other, run, policy.max_drift)
-        }
-      }
+    any used in references {
+      used.id == id and used.verdict == :accepted(scale) and used.is_steady(run, references, policy)
+    }
   }
 
-  // If the nearest one there is rejected, it's too far off for a jump to count.
+  // If the nearest reference on its other side is rejected, it's too far off for a jump to count.
   claim if result is :summed(id, _) {
     (every other in references { not other.is_across(run, id, :all, policy) })
       or any other in references {
@@ -237,17 +242,25 @@ pub fn decide(run: Run, first_copy: RunId?, references: [Reference], policy: Pol
             and ((earlier, later) == (used.id, other.id) or (earlier, later) == (other.id, used.id))
         }
       }
+      :rejected_across(id) => any used in references {
+        used.is_usable(run, references, policy)
+          and used.is_steady(run, references, policy)
+          and any other in references {
+            other.id == id
+              and other.is_nearest_across(run, used.id, :all, references, policy)
+              and other.may_hide_a_jump(run, used.id, policy)
+          }
+      }
     }
   }
 
-  // The same counts come after the reasons about live time and the reference, and a moved scale
-  // last.
-  claim if result is :set_aside(:same_counts(_) | :scale_moved(_, _)) {
+  // The reasons about live time and the reference come first, and then the same counts.
+  claim if result is :set_aside(:same_counts(_) | :scale_moved(_, _) | :rejected_across(_)) {
     0 < run.live_ms <= run.real_ms
       and any used in references { used.is_usable(run, references, policy) }
   }
 
-  claim if result is :set_aside(:scale_moved(_, _)) { first_copy is none }
+  claim if result is :set_aside(:scale_moved(_, _) | :rejected_across(_)) { first_copy is none }
 
   if run.live_ms == 0 or run.live_ms > run.real_ms { return :set_aside(:bad_live_time) }
 
@@ -257,13 +270,31 @@ pub fn decide(run: Run, first_copy: RunId?, references: [Reference], policy: Pol
   :accepted(scale) = nearest.verdict else return :set_aside(:rejected_reference(nearest.id))
   if first_copy is some(id) { return :set_aside(:same_counts(id)) }
 
-  across = nearest_across(run, nearest.id, references, policy)
-  if across is some(other) and other.verdict is :accepted(other_scale) {
-    (elapsed, between) = (nearest.time_from(run), (nearest.id.started - other.id.started).abs())
+  next =
+    nearest_across(run, nearest.id, :all, references, policy) else return :summed(nearest.id, scale)
+  is_rejected = next.verdict is not :accepted(_)
+  accepted = if is_rejected {
+    nearest_across(run, nearest.id, :accepted, references, policy)
+  } else {
+    next
+  }
+
+  elapsed = nearest.time_from(run)
+  if accepted is some(other) and other.verdict is :accepted(other_scale) {
+    between = (nearest.id.started - other.id.started).abs()
     is_over = drift.exceeds(policy.max_drift, nearest.lines, scale, other_scale, elapsed, between)
     prove is_over == nearest.drifts_too_far(other, run, policy.max_drift)
     if is_over {
       return :set_aside(:scale_moved(min(nearest.id, other.id), max(nearest.id, other.id)))
+    }
+  }
+
+  // A reference may have been rejected because its peaks moved by more than `max_shift`.
+  if is_rejected {
+    between = (nearest.id.started - next.id.started).abs()
+    movement = i128(policy.tolerances.max_shift.units)
+    if movement * elapsed.ms() > i128(policy.max_drift.units) * between.ms() {
+      return :set_aside(:rejected_across(next.id))
     }
   }
 
@@ -289,17 +320,18 @@ fn nearest_reference(run: Run, references: [Reference]) -> read Reference? {
   nearest
 }
 
-// The nearest accepted reference within the time limit, on the run's other side from `used`.
+// The nearest reference within the time limit, on the run's other side from `used`.
 fn nearest_across(
   run: Run,
   used: RunId,
+  among: Among,
   references: [Reference],
   policy: Policy,
 ) -> read Reference? {
   claim match result {
     some(found) =>
-      references.has(found) and found.is_nearest_across(run, used, :accepted, references, policy)
-    none => every other in references { not other.is_across(run, used, :accepted, policy) }
+      references.has(found) and found.is_nearest_across(run, used, among, references, policy)
+    none => every other in references { not other.is_across(run, used, among, policy) }
   }
 
   measured = run.id.started
@@ -315,7 +347,8 @@ fn nearest_across(
   for reference in references {
     if not (from <= reference.id.started <= to) or reference.id.started == measured { continue }
     if nearest is some(best) and best.rank(run) <= reference.rank(run) { continue }
-    if reference.matches(run) and reference.verdict is :accepted(_) { nearest = reference }
+    if among == :accepted and reference.verdict is not :accepted(_) { continue }
+    if reference.matches(run) { nearest = reference }
   }
 
   nearest

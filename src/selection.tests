@@ -79,7 +79,7 @@ test "the scale is compared with the nearest accepted reference on the other sid
     .uses_reference_at(used)
 }
 
-test "the other side's rejected, disputed and unrelated references are passed over" {
+test "rejected, disputed and unrelated references don't hide an accepted one that moved" {
   between: List<Run> = each(
     [blank_reference_at(660)],
     [reference_at(660), reference_at(660, offset: 0.001)],
@@ -102,6 +102,41 @@ test "the other side's reference has to be within the time limit of the measurem
   expect decided([reference_at(used), reference_at(beyond, offset: 0.2)]).uses_reference_at(used)
 }
 
+// At minute 600, a movement of 0.25 keV from minute 588 to minute 688 is a drift of just 0.03 keV.
+test "a rejected or disputed reference on the other side counts as a movement of --max-shift" {
+  (side, is_disputed) = (each(1, -1), each(false, true))
+  for (minute, is_over) in [(600 + 88 * side, false), (600 + 87 * side, true)] {
+    var held: List<Run> = [reference_at(600 - 12 * side), reference_at(600 + 200 * side)]
+    held.push(blank_reference_at(minute))
+    if is_disputed { held.push(reference_at(minute)) }
+    decision = decided(held)
+    expect if is_over {
+      decision == :set_aside(:rejected_across(id_at(minute)))
+    } else {
+      decision.uses_reference_at(600 - 12 * side)
+    }
+  }
+}
+
+test "a rejected reference counts only if it's the nearest on the other side that could serve" {
+  others: List<Run> = each(
+    [reference_at(700), blank_reference_at(701)],
+    [blank_reference_at(499)],
+    [blank_reference_at(1081)],
+    [Run { ..blank_reference_at(701), id: RunId { ..id_at(701), detector: "X2" } }],
+    [
+      Run {
+        ..blank_reference_at(701),
+        calibration: Calibration { ..fixtures.calibration, resolution: 0.2 },
+      },
+    ],
+  )
+
+  expect decided(others + [reference_at(500)]).uses_reference_at(500)
+  expect decided([reference_at(500), blank_reference_at(1080)])
+    == :set_aside(:rejected_across(id_at(1080)))
+}
+
 // A gain that's 1% higher moves 7 keV by 0.07 keV, and 15 keV by 0.15.
 test "the movement is taken at the lines of the reference that's used" {
   stretched = Scale { offset: 0, gain: 0.0202 }
@@ -118,6 +153,7 @@ test "the same counts come after the other reasons, but before a moved scale" {
     ([reference_at(0)], 1, :distant_reference(id_at(0))),
     ([blank_reference_at(590)], 1, :rejected_reference(id_at(590))),
     ([reference_at(590), reference_at(610, offset: 0.2)], 1, :same_counts(id_at(5))),
+    ([reference_at(590), blank_reference_at(610)], 1, :same_counts(id_at(5))),
   )
 
   expect decided(references, Run { ..measurement(), live_ms }, id_at(5)) == :set_aside(reason)
@@ -160,19 +196,20 @@ test "a measurement is summed just when its scale is right to 0.03 keV" (
   expect if decision is :summed(_, _) { error < 0.031 } else { error > 0.029 }
 }
 
-type JumpEv = Int where 0 <= it <= 1000
+type Jump = Int where 0 <= it <= 250
 
-// A jump of more than 250 eV has the reference beyond it rejected.
+// A jump of more than 250 eV has the reference beyond it rejected. Jumps are drawn in steps of 4
+// eV, since at just 250 the error in finding a peak can make the movement more than --max-shift.
 test "a larger jump is never summed where a smaller one is set aside" (
-  jumps: [JumpEv; 2],
+  jumps: [Jump; 2],
   times: [Minutes; 2],
   is_earlier: Bool,
   is_down: Bool,
 ) {
   side = if is_earlier { -1 } else { 1 }
   (near, far) = (min(times[0], times[1]), max(times[0], times[1]) + 1)
-  are_summed = jumps.sorted().map(ev => {
-    offset = Kev.units(ev * if is_down { -1_000_000 } else { 1_000_000 })
+  are_summed = jumps.sorted().map(steps => {
+    offset = Kev.units(steps * if is_down { -4_000_000 } else { 4_000_000 })
     decided([reference_at(600 - side * near), reference_at(600 + side * far, offset)])
       is :summed(_, _)
   })
