@@ -484,6 +484,70 @@ test "a jump that's so large that the next reference is rejected is caught too" 
   })
 }
 
+// 256 channels, which are empty but for these pairs. Each has its first channel and its two counts.
+fn pairs(peaks: [(Int, u32, u32)]) -> List<u32> {
+  var counts = List.filled(256, u32(0))
+  for (first, lower, upper) in peaks {
+    counts[first] = lower
+    counts[first + 1] = upper
+  }
+
+  counts
+}
+
+fn on_detector(detector: Name, take run: Run) -> Run {
+  Run { ..run, id: RunId { ..run.id, detector } }
+}
+
+// Its known lines belong in channels 63 and 171, and the ones after those.
+fn standard_on(detector: Name, peaks: [(Int, u32)]) -> Run {
+  counts = pairs(peaks.map(((first, height)) => (first, height, height)))
+  on_detector(detector, Run { ..lab_run(:reference([6.4, 17.2]), 0, 0, []), counts })
+}
+
+test "a reference is rejected if each of its peaks may be a K-beta line" with scenarios {
+  with_files(() => {
+    write_file("beta.ore", file_of([
+      standard_on("XRF1", [(56, 10_000), (63, 1400), (152, 10_000), (171, 1400)]),
+      standard_on("XRF2", [(63, 10_000), (70, 1400), (171, 10_000), (192, 1400)]),
+      standard_on("XRF3", [(56, 10_000), (63, 1400), (171, 10_000)]),
+      standard_on("XRF4", [(56, 10_000), (63, 1400), (152, 2600), (171, 1400)]),
+      core(1, 56, [4392, 4608]),
+      on_detector("XRF2", lab_run(:sample("core-2"), 1, 63, [4402, 4608])),
+      on_detector("XRF3", lab_run(:sample("core-3"), 1, 63, [4412, 4608])),
+      on_detector("XRF4", lab_run(:sample("core-4"), 1, 63, [4422, 4608])),
+    ]))
+
+    expect run_command("beta.ore -w Fe=6.2:6.6") == CommandResult {
+      exit_code: 1,
+      stdout: """
+        Reference                  Verdict
+        XRF1@2021-02-01T06:00:00Z  rejected: its peaks may be K-beta lines
+        XRF2@2021-02-01T06:00:00Z  accepted: offset 0.0 eV, gain 100.0000 eV
+        XRF3@2021-02-01T06:00:00Z  accepted: offset 0.0 eV, gain 100.0000 eV
+        XRF4@2021-02-01T06:00:00Z  accepted: offset 0.0 eV, gain 100.0000 eV
+
+        Sample  Measurement                Outcome
+        core-1  XRF1@2021-02-01T06:01:00Z  set aside: nearest reference XRF1@2021-02-01T06:00:00Z was rejected
+        core-2  XRF2@2021-02-01T06:01:00Z  summed using XRF2@2021-02-01T06:00:00Z
+        core-3  XRF3@2021-02-01T06:01:00Z  summed using XRF3@2021-02-01T06:00:00Z
+        core-4  XRF4@2021-02-01T06:01:00Z  summed using XRF4@2021-02-01T06:00:00Z
+
+        Sample  Summed  Live s  Below  Inside  Above  Total
+        core-2       1  10.000      0    9010      0   9010
+        core-3       1  10.000      0    9020      0   9020
+        core-4       1  10.000      0    9030      0   9030
+
+        Sample  Window  keV      Counts  Per live s     +/-
+        core-2  Fe      6.2-6.6    9010    901.0000  9.4921
+        core-3  Fe      6.2-6.6    9020    902.0000  9.4974
+        core-4  Fe      6.2-6.6    9030    903.0000  9.5026
+
+        """,
+    }
+  })
+}
+
 test "coarse common channels don't spoil a rate" with scenarios {
   with_files(() => {
     write_file("coarse.ore", file_of([
