@@ -47,6 +47,16 @@ spec fn only_peak(found: [Peak], scale: Scale, line: Energy, limit: Width) -> Pe
   peak
 }
 
+// Whether this scale puts a peak from 5% to 15% below the line, that's more than twice as high as
+// the line's own.
+spec fn is_overshadowed(line: Energy, own: Peak, found: [Peak], scale: Scale) -> Bool {
+  any peak in found {
+    energy = F64(scale.offset.units) + F64(scale.gain.units) * peak.position
+    85.0 * F64(line.units) <= 100.0 * energy <= 95.0 * F64(line.units)
+      and peak.height > 2.0 * own.height
+  }
+}
+
 // What's asked of a reference in which these peaks were found, and of its fitted scale.
 pub spec fn passes_checks(
   found: [Peak],
@@ -57,6 +67,10 @@ pub spec fn passes_checks(
 ) -> Bool {
   lines.size >= 2
     and 95 * nominal.gain.units <= 100 * fitted.gain.units <= 105 * nominal.gain.units
+    and (any line in lines {
+      only_peak(found, nominal, line, tolerances.max_shift) is some(peak)
+        and not is_overshadowed(line, peak, found, fitted)
+    })
     and every n, line in lines {
       only_peak(found, nominal, line, tolerances.max_shift) is some(peak)
         and is_near(fitted, peak.position, line, tolerances.max_residual)

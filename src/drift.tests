@@ -65,6 +65,35 @@ test "the usual standards are accepted, though their lines are close" {
   expect (judged(counts, lines).gain - 0.02).abs() < 0.00004
 }
 
+// The K-alpha and K-beta lines of titanium, manganese, iron, copper, zirconium and molybdenum.
+const elements: List<(Energy, Energy)> = [
+  (4.511, 4.932),
+  (5.895, 6.49),
+  (6.404, 7.058),
+  (8.048, 8.905),
+  (15.775, 17.668),
+  (17.479, 19.608),
+]
+
+// Each standard is two or three of those elements, and just their K-alpha lines are known.
+test "however far the gain is off, a real standard gives the true one or is rejected" {
+  chosen: List<Int> = each([2, 3], [0, 3], [2, 5], [3, 4], [2, 3, 5], [1, 3, 4], [0, 3, 5])
+  held = chosen.map(n => elements[n])
+  for half_percents in -40..=40 {
+    gain = 20_000_000 + 100_000 * half_percents
+    counts = counts_with_heights(held.flat_map(((alpha, beta)) => {
+      [(F64(alpha.units) / F64(gain), 10_000.0), (F64(beta.units) / F64(gain), 1400.0)]
+    }))
+
+    scale = judged(counts, held.map(lines => lines.0)) catch _ {
+      expect half_percents.abs() > 2
+      continue
+    }
+
+    expect (scale.gain.units - gain).abs() < gain / 200
+  }
+}
+
 test "peaks that aren't known lines are ignored" {
   expect judged(counts_of_lines([5, 5.6, 9, 15]), [5, 15]).gain.round(5, :half_up) == 0.02
 }

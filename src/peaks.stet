@@ -8,8 +8,10 @@ import ./runs { RawCounts }
 // How many standard deviations of counting noise a peak must rise above both of its sides.
 const min_significance = 8
 
-// Both are in channels. `uncertainty` is about one standard deviation of the position's error.
-pub data Peak { position: F64, uncertainty: F64 }
+// The first two are in channels, and `uncertainty` is about one standard deviation of the
+// position's error. `height` is how many counts it stands above one side, plus how many above the
+// other.
+pub data Peak { position: F64, uncertainty: F64, height: F64 }
 
 // The three windows' counts when the middle one is centered on `position`.
 data Windows { position: F64, left: Int, middle: Int, right: Int }
@@ -86,6 +88,6 @@ pub fn find(counts: RawCounts, width: Int) -> List<Peak> {
       uncertainty = uncertainty.hypot(lobes[n].push_from(neighbor, F64(width)))
     }
 
-    Peak { position: lobes[n].center, uncertainty }
+    Peak { position: lobes[n].center, uncertainty, height: lobes[n].height }
   })
 }
