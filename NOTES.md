@@ -36,6 +36,8 @@
   time isn't used.
 - Where a channel is as wide as a peak, a peak that's split about evenly between two channels isn't
   found, so its reference is rejected.
+- In the check for Kβ lines, a peak's height is taken above the mean of its two sides, and a peak at
+  just 5% or 15% below a line counts.
 - The time between runs is taken between their starts. Of two references that are equally near, the
   earlier is used. A reference may be in any of the files.
 - If the nearest reference is rejected, a measurement is set aside even when a good one is further

@@ -192,10 +192,18 @@ A reference is accepted if:
 - a straight line fitted to the peaks misses none by more than `--max-residual` (0.02 keV), and has
   a gain within 5% of the calibration's;
 - the peaks are strong enough, and far enough apart, to give that gain to 0.25% (one standard
-  deviation). If they aren't, count for longer, or list a line that's further from the others.
+  deviation). If they aren't, count for longer, or list a line that's further from the others;
+- its peaks don't look like Kβ lines, which lie on the known Kα lines if the gain is about 11% too
+  high. They look so if every line has a peak from 5% to 15% below it, on the fitted scale, that
+  stands more than twice as high above its sides as the line's own.
 
 List three lines or more if you can. With two, an unlisted line that overlaps one of them can shift
 the scale unnoticed.
+
+Wrong peaks still pass the last check if even one line has no such peak below it: its Kα peak may be
+absorbed, cut off or merged with another, or the line may have been paired with another element's
+peak. Listing the highest line's Kβ as a known line too makes that much less likely. A good
+reference is rejected if you list only Kβ lines.
 
 ## How it's checked
 
@@ -248,9 +256,9 @@ band, the overlap, the net itself, its variance, and rounding and printing the r
 - Every named file is read, and what's combined is just the runs that were decoded, less those
   excluded. The channels and limits are the ones in the options.
 - The references that are judged are just the ones among those runs. One is accepted only if its
-  copies agree, and the peaks that were found and the scale that was fitted pass the first three
-  checks above. The fourth check is only tested. So are finding the peaks, fitting the scale, and
-  that a good reference is accepted.
+  copies agree, and the peaks that were found and the scale that was fitted pass the checks
+  above. The fourth, on the gain's uncertainty, is only tested. So are finding the peaks and their
+  heights, fitting the scale, and that a good reference is accepted.
 - A measurement is summed if and only if the records with its detector and start time agree, its
   live time is possible, the nearest reference with its detector and calibration is accepted and
   within the time limit, it has no copy under another label, and its drift is within the limit, both

@@ -20,6 +20,7 @@ pub type Rejection =
   | implausible_scale
   | poor_fit(line: Energy)
   | uncertain_gain
+  | k_beta
 
 pub fn Rejection.message(self) -> Text {
   match self {
@@ -29,6 +30,7 @@ pub fn Rejection.message(self) -> Text {
     :implausible_scale => "the fitted scale is too far from the calibration"
     :poor_fit(line) => "the fitted scale misses the line at {kev_text(line)} keV"
     :uncertain_gain => "its peaks are too faint or too close together to give the gain"
+    :k_beta => "its peaks may be K-beta lines"
   }
 }
 
@@ -92,8 +94,8 @@ pub fn corrected_scale(
 
   if lines.size < 2 { fail Rejection.too_few_lines }
 
-  anchors =
-    find_anchors(peaks_of(counts, calibration), lines, calibration.scale, tolerances.max_shift)
+  found = peaks_of(counts, calibration)
+  anchors = find_anchors(found, lines, calibration.scale, tolerances.max_shift)
   scale = fit(anchors) else fail Rejection.implausible_scale
   if not is_plausible(scale.gain, calibration.scale.gain) { fail Rejection.implausible_scale }
 
@@ -105,6 +107,8 @@ pub fn corrected_scale(
   if gain_uncertainty_percent(anchors) > max_gain_uncertainty_percent {
     fail Rejection.uncertain_gain
   }
+
+  if anchors.all(anchor => anchor.may_be_k_beta(found, scale)) { fail Rejection.k_beta }
 
   scale
 }
@@ -143,13 +147,25 @@ fn find_anchors(found: [Peak], lines: [Energy], scale: Scale, max_shift: Width) 
   anchors
 }
 
-// How far this scale puts the peak from its line, in Kev's units.
-fn Anchor.miss(self, scale: Scale) -> F64 {
-  (F64(scale.offset.units) + F64(scale.gain.units) * @peak.position - F64(@line.units)).abs()
+// Where this scale puts the peak, in Kev's units.
+fn energy_of(peak: Peak, scale: Scale) -> F64 {
+  F64(scale.offset.units) + F64(scale.gain.units) * peak.position
 }
+
+fn Anchor.miss(self, scale: Scale) -> F64 { (energy_of(@peak, scale) - F64(@line.units)).abs() }
 
 fn Anchor.is_within(self, tolerance: Width, scale: Scale) -> Bool {
   @miss(scale) <= F64(tolerance.units)
+}
+
+// An element's K-alpha line lies about a tenth below its K-beta line, and is several times as
+// strong.
+fn Anchor.may_be_k_beta(self, found: [Peak], scale: Scale) -> Bool {
+  line = F64(@line.units)
+  found.any(peak => {
+    85.0 * line <= 100.0 * energy_of(peak, scale) <= 95.0 * line
+      and peak.height > 2.0 * @peak.height
+  })
 }
 
 // The least-squares line through the anchors, or none if that's outside a Scale's ranges.

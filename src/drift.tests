@@ -154,6 +154,41 @@ test "narrow peaks that lie close together are told apart at a fine resolution" 
   expect corrected_scale(counts, [5.05, 5.45, 40.05], calibration, usual) == scale
 }
 
+// Each known line has a peak of 1,000 counts in one channel, with another below it. The fitted
+// scale is 0.2 keV above the calibration's, and puts the middle of channel n at (n + 3) / 10 keV.
+fn judged_with_lower_peaks(tenths: [Int; 2], heights: [u32; 2], background: u32 = 0) -> Scale {
+  var counts = List.filled(500, background)
+  for n, line in [200, 400] {
+    counts[line - 3] += 1000
+    counts[tenths[n] - 3] += heights[n]
+  }
+
+  calibration = Calibration { scale: Scale { offset: 0.05, gain: 0.1 }, resolution: 0.1 }
+  corrected_scale(counts, [20, 40], calibration, usual)
+}
+
+test "a K-alpha peak is from 5% to 15% below its line, on the fitted scale" {
+  expect judged_with_lower_peaks([each(170, 190), each(340, 380)], [7000, 7000]) fails :k_beta
+  expect judged_with_lower_peaks([each(169, 191, 220), 360], [7000, 7000]).offset == 0.25
+  expect judged_with_lower_peaks([180, each(339, 381, 440)], [7000, 7000]).offset == 0.25
+}
+
+test "a K-alpha peak stands more than twice as high above its sides, whatever the background" {
+  background = each(u32(0), 2000)
+  expect judged_with_lower_peaks([180, 360], [2001, 2001], background) fails :k_beta
+  expect judged_with_lower_peaks([180, 360], each([2000, 2001], [2001, 2000]), background).offset
+    == 0.25
+}
+
+test "K-beta lines are the last reason to reject a reference" {
+  alphas = [225.0, 450.0, 675.0].map(position => (position, 9000.0))
+  counts = counts_with_heights(alphas + [250.0, 500.0, 759.0].map(position => (position, 1300.0)))
+  expect judged(counts, [5, 10, 15]) fails :poor_fit(10)
+  expect judged(counts, [5, 10]) fails :k_beta
+  faint = counts_with_heights([(300.0, 9000.0), (330.0, 150.0), (350.0, 150.0)])
+  expect judged(faint, [6.6, 7]) fails :uncertain_gain
+}
+
 // The peaks are off by 10 eV in turns that cancel, so only a fit of all of them finds the true
 // scale.
 test "every line has the same weight in the fit" {
