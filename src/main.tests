@@ -548,6 +548,87 @@ test "a reference is rejected if each of its peaks may be a K-beta line" with sc
   })
 }
 
+fn wide_core(minute: Int, peaks: [(Int, u32, u32)]) -> Run {
+  Run { ..core(minute, 0, []), counts: pairs(peaks) }
+}
+
+// The scale moves by 0.1 keV at the higher known line, 0.25 at lead's and 0.55 at tin's.
+test "the drift is judged at every window and band, as well as at the known lines" with scenarios {
+  with_files(() => {
+    write_file("tin.ore", file_of([
+      lab_reference(0, 20),
+      lab_run(:reference([2.1, 6.4]), 80, 0, pairs([(20, 10_000, 10_000), (62, 10_000, 10_000)])),
+      wide_core(1, [(63, 4392, 4608), (125, 895, 1105), (252, 4392, 4608)]),
+      wide_core(8, [(63, 4402, 4608), (124, 895, 1115), (247, 4402, 4608)]),
+    ]))
+
+    expect run_command("tin.ore -w Fe=6.2:6.6 -w Sn=25.1:25.5") == CommandResult {
+      exit_code: 1,
+      stdout: """
+        Reference                  Verdict
+        XRF1@2021-02-01T06:00:00Z  accepted: offset 0.0 eV, gain 100.0000 eV
+        XRF1@2021-02-01T07:20:00Z  accepted: offset -50.0 eV, gain 102.3810 eV
+
+        Sample  Measurement                Outcome
+        core-1  XRF1@2021-02-01T06:01:00Z  summed using XRF1@2021-02-01T06:00:00Z
+        core-1  XRF1@2021-02-01T06:08:00Z  set aside: the scale moved between XRF1@2021-02-01T06:00:00Z and XRF1@2021-02-01T07:20:00Z
+
+        Sample  Summed  Live s  Below  Inside  Above  Total
+        core-1       1  10.000      0   20000      0  20000
+
+        Sample  Window  keV        Counts  Per live s     +/-
+        core-1  Fe      6.2-6.6      9000    900.0000  9.4868
+        core-1  Sn      25.1-25.5    9000    900.0000  9.4868
+
+        """,
+    }
+
+    expect run_command("tin.ore -w Fe=6.2:6.6 -w Pb=12.4:12.8 -b Pb=15:15.4") == CommandResult {
+      exit_code: 1,
+      stdout: """
+        Reference                  Verdict
+        XRF1@2021-02-01T06:00:00Z  accepted: offset 0.0 eV, gain 100.0000 eV
+        XRF1@2021-02-01T07:20:00Z  accepted: offset -50.0 eV, gain 102.3810 eV
+
+        Sample  Measurement                Outcome
+        core-1  XRF1@2021-02-01T06:01:00Z  summed using XRF1@2021-02-01T06:00:00Z
+        core-1  XRF1@2021-02-01T06:08:00Z  set aside: the scale moved between XRF1@2021-02-01T06:00:00Z and XRF1@2021-02-01T07:20:00Z
+
+        Sample  Summed  Live s  Below  Inside  Above  Total
+        core-1       1  10.000      0   20000      0  20000
+
+        Sample  Window  keV        Counts  Per live s     +/-
+        core-1  Fe      6.2-6.6      9000    900.0000  9.4868
+        core-1  Pb      12.4-12.8    2000    200.0000  4.4721
+
+        Sample  Window  Used  Live s  Background  Overlap       Net     +/-   Limit
+        core-1  Pb         1  10.000      0.0000   0.0000  200.0000  4.4721  0.9000  detected
+
+        """,
+    }
+
+    expect run_command("tin.ore -w Fe=6.2:6.6 -w Pb=12.4:12.8") == CommandResult {
+      stdout: """
+        Reference                  Verdict
+        XRF1@2021-02-01T06:00:00Z  accepted: offset 0.0 eV, gain 100.0000 eV
+        XRF1@2021-02-01T07:20:00Z  accepted: offset -50.0 eV, gain 102.3810 eV
+
+        Sample  Measurement                Outcome
+        core-1  XRF1@2021-02-01T06:01:00Z  summed using XRF1@2021-02-01T06:00:00Z
+        core-1  XRF1@2021-02-01T06:08:00Z  summed using XRF1@2021-02-01T06:00:00Z
+
+        Sample  Summed  Live s  Below  Inside  Above  Total
+        core-1       2  20.000      0   40030      0  40030
+
+        Sample  Window  keV        Counts  Per live s     +/-
+        core-1  Fe      6.2-6.6     18010    900.5000  6.7101
+        core-1  Pb      12.4-12.8    4010    200.5000  3.1662
+
+        """,
+    }
+  })
+}
+
 test "coarse common channels don't spoil a rate" with scenarios {
   with_files(() => {
     write_file("coarse.ore", file_of([
