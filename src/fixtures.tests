@@ -90,6 +90,7 @@ pub const usual_policy = Policy {
   tolerances: Tolerances { max_shift: 0.25, max_residual: 0.02 },
   max_age: 8h,
   max_drift: 0.03,
+  window_ends: [],
 }
 
 // A reference from a detector whose channel 0 really begins at `offset`.

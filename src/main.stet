@@ -64,7 +64,8 @@ fn Options.grid(self) -> Grid {
 
 fn Options.policy(self) -> Policy {
   tolerances = Tolerances { max_shift: @max_shift, max_residual: @max_residual }
-  Policy { tolerances, max_age: @max_age, max_drift: @max_drift }
+  window_ends = (@windows + @bands).flat_map(window => [window.low, window.high])
+  Policy { tolerances, max_age: @max_age, max_drift: @max_drift, window_ends }
 }
 
 fn Options.corrections(self) -> List<Correction> { net_rates.plan(@windows, @bands, @overlaps) }
@@ -186,6 +187,14 @@ fn run(options: Options) -> Status {
       and grid.scale.offset == options.start
       and grid.scale.gain == options.step
       and grid.channels == options.channels
+  }
+
+  // The drift is judged at both ends of every window and band that was given, and of no others.
+  claim before combine.combine(_, policy, _, _, _) {
+    every end: Energy {
+      policy.window_ends.has(end)
+        == any window in options.windows + options.bands { end == window.low or end == window.high }
+    }
   }
 
   // What's combined is all that was read, less the runs that the chemist excluded.

@@ -5,8 +5,14 @@ import ./energy { Energy, Scale, Width }
 import ./runs { Calibration, Run, RunId }
 
 // `max_age` is the most time that may lie between the starts of a measurement and its reference,
-// and `max_drift` is how far the scale may have moved in that time.
-pub data Policy { tolerances: Tolerances, max_age: Duration, max_drift: Width }
+// and `max_drift` is how far the scale may have moved in that time. That's judged at the
+// reference's known lines, and at `window_ends`, which has both ends of every window and band.
+pub data Policy {
+  tolerances: Tolerances,
+  max_age: Duration,
+  max_drift: Width,
+  window_ends: List<Energy>,
+}
 
 pub type Verdict = accepted(Scale) | rejected(Rejection) | disputed
 pub data Reference { id: RunId, calibration: Calibration, lines: List<Energy>, verdict: Verdict }
@@ -148,19 +154,28 @@ spec fn Reference.is_nearest_across(
   }
 }
 
-// Whether the run's share of the movement from one reference to the other is over the limit. This
-// scale puts a line at channel `(line - offset) / gain`, and both sides are multiplied by that gain
-// and by the time between the references, so that nothing is rounded.
-spec fn Reference.drifts_too_far(self, other: Reference, run: Run, limit: Width) -> Bool {
+// Whether the run's share of the movement from one reference to the other is over the limit at this
+// energy. This scale puts it at channel `(energy - offset) / gain`, and both sides are multiplied
+// by that gain and by the time between the references, so that nothing is rounded.
+spec fn Reference.drifts_at(
+  self,
+  energy: Energy,
+  other: Reference,
+  run: Run,
+  limit: Width,
+) -> Bool {
   :accepted(from) = @verdict else return false
   :accepted(to) = other.verdict else return false
   elapsed = (@id.started - run.id.started).abs().ms()
   between = (@id.started - other.id.started).abs().ms()
-  any line in @lines {
-    placed = to.offset.units * from.gain.units + to.gain.units * (line.units - from.offset.units)
-    (placed - line.units * from.gain.units).abs() * elapsed
-      > limit.units * from.gain.units * between
-  }
+  placed = to.offset.units * from.gain.units + to.gain.units * (energy.units - from.offset.units)
+  (placed - energy.units * from.gain.units).abs() * elapsed
+    > limit.units * from.gain.units * between
+}
+
+spec fn Reference.drifts_too_far(self, other: Reference, run: Run, policy: Policy) -> Bool {
+  (any line in @lines { @drifts_at(line, other, run, policy.max_drift) })
+    or any end in policy.window_ends { @drifts_at(end, other, run, policy.max_drift) }
 }
 
 // Whether the drift from this reference is within the limit, toward the nearest accepted one on the
@@ -169,7 +184,7 @@ spec fn Reference.is_steady(self, run: Run, references: [Reference], policy: Pol
   (every other in references { not other.is_across(run, @id, :accepted, policy) })
     or any other in references {
       other.is_nearest_across(run, @id, :accepted, references, policy)
-        and not @drifts_too_far(other, run, policy.max_drift)
+        and not @drifts_too_far(other, run, policy)
     }
 }
 
@@ -237,7 +252,7 @@ pub fn decide(run: Run, first_copy: RunId?, references: [Reference], policy: Pol
       :scale_moved(earlier, later) => any used in references {
         used.is_usable(run, references, policy) and any other in references {
           other.is_nearest_across(run, used.id, :accepted, references, policy)
-            and used.drifts_too_far(other, run, policy.max_drift)
+            and used.drifts_too_far(other, run, policy)
             and earlier.started < later.started
             and ((earlier, later) == (used.id, other.id) or (earlier, later) == (other.id, used.id))
         }
@@ -283,7 +298,7 @@ pub fn decide(run: Run, first_copy: RunId?, references: [Reference], policy: Pol
   if accepted is some(other) and other.verdict is :accepted(other_scale) {
     between = (nearest.id.started - other.id.started).abs()
     is_over = drift.exceeds(policy.max_drift, nearest.lines, scale, other_scale, elapsed, between)
-    prove is_over == nearest.drifts_too_far(other, run, policy.max_drift)
+    prove is_over == nearest.drifts_too_far(other, run, policy)
     if is_over {
       return :set_aside(:scale_moved(min(nearest.id, other.id), max(nearest.id, other.id)))
     }

@@ -196,6 +196,32 @@ test "a measurement is summed just when its scale is right to 0.03 keV" (
   expect if decision is :summed(_, _) { error < 0.031 } else { error > 0.029 }
 }
 
+type WindowEv = Int where 0 <= it <= 60_000
+
+// The detector goes steadily from one scale to the other, and the window may be far beyond the
+// known lines. The margin of 2 eV is for finding the peaks.
+test "a measurement is summed just when its scale is right across its window too" (
+  shifts: [Shift; 2],
+  times: [Minutes; 2],
+  ends: [WindowEv; 2],
+) {
+  ([first, last], [since, until]) = (shifts, times)
+  used = (if since <= until { first } else { last }).scale()
+  part = F64(since) / F64(since + until)
+  across_window = List.filled_by(11, n => F64(ends[0] * (10 - n) + ends[1] * n) / 10_000.0)
+  var error = 0.0
+  for kev in across_window + [5.0, 15.0] {
+    position = (kev * 1e9 - F64(used.offset.units)) / F64(used.gain.units)
+    truth = (1.0 - part) * kev_at(first.scale(), position) + part * kev_at(last.scale(), position)
+    error = max(error, (kev - truth).abs())
+  }
+
+  policy = Policy { ..usual_policy, window_ends: ends.map(ev => Energy(Kev.units(ev * 1_000_000))) }
+  gathered = catalog_of([first.reference_at(600 - since), last.reference_at(600 + until)])
+  decision = decide(measurement(), none, judge_references(gathered, policy), policy)
+  expect if decision is :summed(_, _) { error < 0.032 } else { error > 0.028 }
+}
+
 type Jump = Int where 0 <= it <= 250
 
 // A jump of more than 250 eV has the reference beyond it rejected. Jumps are drawn in steps of 4

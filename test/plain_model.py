@@ -65,10 +65,10 @@ def lines_of(reference):
     return [offset + gain * (n + Fraction(1, 2)) for n in SPIKES]
 
 
-def drift(run, used, other):
+def drift(run, used, other, spans):
     (offset, gain), (other_offset, other_gain) = used.scale, other.scale
-    places = {line: (line - offset) / gain for line in lines_of(used)}
-    movement = max(abs(other_offset + other_gain * place - line) for line, place in places.items())
+    energies = lines_of(used) + [end for span in spans for end in span]
+    movement = max(abs(other_offset + other_gain * (at - offset) / gain - at) for at in energies)
     return movement * abs(run.minute - used.minute) / abs(other.minute - used.minute)
 
 
@@ -81,7 +81,7 @@ def copies_of(run, runs):
     ]
 
 
-def scale_for(run, runs, max_drift):
+def scale_for(run, runs, max_drift, spans):
     """Returns the scale on which a measurement is summed, or none if it's set aside."""
     def is_alone(one):
         return all(other == one for other in runs if other[:2] == one[:2])
@@ -102,7 +102,7 @@ def scale_for(run, runs, max_drift):
 
     across = [one for one in references if (one.minute < run.minute) != (best.minute < run.minute)]
     other = min(filter(is_usable, across), key=distance, default=None)
-    if other and drift(run, best, other) > max_drift:
+    if other and drift(run, best, other, spans) > max_drift:
         return None
 
     other = min(across, key=distance, default=None)
@@ -128,7 +128,7 @@ def warning(summed, scales, window):
 
 def model(runs, edges, windows, max_drift):
     """Returns the exit code, the CSV's rows, and the rows of the report's sums and rates."""
-    scales = {run: scale_for(run, runs, max_drift) for run in runs if run.sample}
+    scales = {run: scale_for(run, runs, max_drift, windows.values()) for run in runs if run.sample}
     saved, sums, rates = [], [], []
     for sample in sorted({run.sample for run in scales if scales[run]}):
         summed = [run for run in scales if scales[run] and run.sample == sample]
@@ -327,7 +327,8 @@ def check_net_rates(seed):
     earlier_tables, last_table = report.rsplit("\n\n", 1)
     assert run_program(["net.ore"], plain) == (code, earlier_tables + "\n", saved), seed
 
-    scales = {run: scale_for(run, runs, 1) for run in runs if run.sample}
+    spans = [*windows.values(), *(band for own in bands.values() for band in own)]
+    scales = {run: scale_for(run, runs, 1, spans) for run in runs if run.sample}
     expected, seen = [], collections.Counter()
     for sample in sorted({run.sample for run in scales if scales[run]}):
         summed = [run for run in scales if scales[run] and run.sample == sample]
