@@ -11,8 +11,8 @@
 2. Each measurement's counts end up at their corrected energy, as nearly as whole numbers allow.
 3. A rate is counts divided by the live time of just the measurements that were summed. If one
    of them didn't cover the window, I'm told. My choice of common channels never changes a rate.
-4. A measurement without an acceptable reference, or whose drift is over the limit, is never summed,
-   and I'm told why.
+4. A measurement without an acceptable reference, or whose drift is over the limit, at a known line
+   or at any window or band that I chose, is never summed, and I'm told why.
 5. No measurement enters a sum twice, however many files hold it, and even with another label.
    Under another label, it's known by its counts and times, if it holds 1,000 counts or more.
 6. The order in which I name the files doesn't change a result.
@@ -44,6 +44,7 @@
   away, since the rejection may mean that the scale jumped.
 - A reference whose copies differ counts as rejected on a measurement's other side too.
 - A drift is worked out exactly from the fitted scales, and not from the report's rounded figures.
+- The drift at a window or a band counts even for a measurement whose channels don't reach it.
 - Sample names are compared exactly, so `core-17` and `Core-17` are two samples.
 - A sample whose measurements were all set aside has no sum and no rates.
 - A count that's split evenly between two channels goes to the lower one.

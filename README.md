@@ -170,10 +170,13 @@ wrong. If you know of one, `--exclude` it.
 Last, a measurement is set aside if the scale moved around it. Its reference is compared with the
 nearest accepted one on its other side in time, if one with its detector and calibration is within
 `--max-age` of the measurement:
-- The *movement* is the most that the other's scale puts any of the first one's known lines from
-  where the first one's scale has it.
+- The *movement* is the most that the other's scale puts an energy from where the first one's scale
+  has it. It's taken at the first one's known lines, and at both ends of every window and band.
 - The *drift* is the movement, times the measurement's time from its reference, divided by the time
   between the two references. It may be at most `--max-drift` (0.03 keV).
+
+**So a window or a band can change what's summed.** One that's far from the known lines can set a
+measurement aside, and then that's left out of all its sample's rates, and of the saved sums too.
 
 A large jump gets a reference rejected. So if the nearest such reference on the other side is a
 rejected one, that counts as a movement of `--max-shift`, and the drift from it has the same limit.
@@ -184,6 +187,8 @@ The files can't say when a scale moved, or how far it had at a rejected referenc
   a jump of any size, for a measurement in the nearest 12% of the time between them, by default.
 - Any jump, if there's no reference on the other side within `--max-age`.
 - A scale that moves and comes back between two references.
+- Drift at energies beyond all the known lines, windows and bands, which the saved sums still have.
+- A scale that's wrong at a window in both references alike, as when the detector isn't linear.
 
 A reference is accepted if:
 - it lists at least two known lines;
@@ -262,8 +267,9 @@ band, the overlap, the net itself, its variance, and rounding and printing the r
 - A measurement is summed if and only if the records with its detector and start time agree, its
   live time is possible, the nearest reference with its detector and calibration is accepted and
   within the time limit, it has no copy under another label, and its drift is within the limit, both
-  toward an accepted reference on its other side and toward a rejected one. The drift is worked out from the fitted scales, and only at the reference's known lines. At energies
-  beyond those lines, the scale may have moved by much more than the limit.
+  toward an accepted reference on its other side and toward a rejected one. The drift is worked out
+  from the fitted scales, at the reference's known lines and at the ends of just the windows and
+  bands that you gave. If it's within the limit at a window's ends, it is all the way across.
 - A sum holds all its sample's accepted measurements, each once, and no others. None of them has the
   same counts, real time and live time as another measurement that wasn't excluded, unless it holds
   fewer than 1,000 counts.

@@ -202,23 +202,23 @@ fn is_plausible(fitted: Width, nominal: Width) -> Bool {
   (fitted.units - nominal.units).abs() * 100 <= nominal.units * max_gain_change_percent
 }
 
-// Whether any line has moved by more than `limit` after `elapsed`, on a scale that goes steadily
-// from `from` to `to` in the time `between`.
+// Whether any of these energies has moved by more than `limit` after `elapsed`, on a scale that
+// goes steadily from `from` to `to` in the time `between`.
 //
 // Two peaks are at least two channels apart, so a fitted gain is at most 500 keV. That keeps these
 // products in an i128, for two references of one calibration and any times that a file can hold.
 pub fn exceeds(
   limit: Width,
-  lines: [Energy],
+  energies: [Energy],
   from: Scale,
   to: Scale,
   elapsed: Duration,
   between: Duration,
 ) -> Bool {
   gain = i128(from.gain.units)
-  lines.any(line => {
+  energies.any(energy => {
     movement_times_gain = gain * (to.offset.units - from.offset.units)
-      + (to.gain.units - gain) * (line.units - from.offset.units)
+      + (to.gain.units - gain) * (energy.units - from.offset.units)
     movement_times_gain.abs() * elapsed.ms() > gain * limit.units * between.ms()
   })
 }

@@ -178,6 +178,22 @@ spec fn Reference.drifts_too_far(self, other: Reference, run: Run, policy: Polic
     or any end in policy.window_ends { @drifts_at(end, other, run, policy.max_drift) }
 }
 
+// A drift that's within the limit at both ends of a window is within it all the way across.
+pub proof fn ends_bound_the_drift(
+  used: Reference,
+  other: Reference,
+  run: Run,
+  limit: Width,
+  low: Energy,
+  inside: Energy,
+  high: Energy,
+) {
+  require low <= inside <= high
+  claim if used.drifts_at(inside, other, run, limit) {
+    used.drifts_at(low, other, run, limit) or used.drifts_at(high, other, run, limit)
+  }
+}
+
 // Whether the drift from this reference is within the limit, toward the nearest accepted one on the
 // run's other side, if there is one.
 spec fn Reference.is_steady(self, run: Run, references: [Reference], policy: Policy) -> Bool {
@@ -297,7 +313,8 @@ pub fn decide(run: Run, first_copy: RunId?, references: [Reference], policy: Pol
   elapsed = nearest.time_from(run)
   if accepted is some(other) and other.verdict is :accepted(other_scale) {
     between = (nearest.id.started - other.id.started).abs()
-    is_over = drift.exceeds(policy.max_drift, nearest.lines, scale, other_scale, elapsed, between)
+    energies = nearest.lines + policy.window_ends
+    is_over = drift.exceeds(policy.max_drift, energies, scale, other_scale, elapsed, between)
     prove is_over == nearest.drifts_too_far(other, run, policy)
     if is_over {
       return :set_aside(:scale_moved(min(nearest.id, other.id), max(nearest.id, other.id)))
