@@ -364,7 +364,7 @@ test "the drift may be as much as --max-drift, which is 0.03 keV by default" wit
         core-1       4  40.000      0   37606      0  37606
 
         Sample  Window  keV      Counts  Per live s     +/-
-        core-1  Fe      6.2-6.6   28804    720.1000  4.2429
+        core-1  Fe      6.2-6.6   28804    720.1000  4.2429  repeats disagree: lowest XRF1@2021-02-01T06:56:00Z, highest XRF1@2021-02-01T07:13:00Z
 
         """,
     }
@@ -716,7 +716,7 @@ test "copies with different start times are set aside, until one is excluded" wi
 
         Sample  Window  keV      Counts  Per live s     +/-
         blank   Fe      6.2-6.6    1998     99.9000  2.2349
-        core-1  Fe      6.2-6.6    2000     66.6667  1.4907
+        core-1  Fe      6.2-6.6    2000     66.6667  1.4907  repeats disagree: lowest XRF1@2021-02-01T06:11:00Z, highest XRF1@2021-02-01T06:08:00Z
 
         """,
     }
@@ -1204,6 +1204,101 @@ test "--csv still says that a rate may be too low, which changes no exit code" w
       ..printed_csv("A,Sn,25,26,1,40.000,0,0.0000,0.0000,,,,,,,,\n"),
       stderr: "orespec: A: the rate in Sn=25:26 may be too low: "
         + "not covered by 1 of 1 measurement\n",
+    }
+  })
+}
+
+// A measurement with these counts in the two channels at iron's line.
+fn repeat(sample: Name, minute: Int, iron: [u32], live_ms: u32 = 10_000) -> Run {
+  Run { ..lab_run(:sample(sample), minute, 63, iron), live_ms }
+}
+
+fn with_40_channels(run: Run) -> Run { Run { ..run, counts: run.counts[..40] } }
+
+test "a rate is marked if its repeats disagree, with or without --csv" with scenarios {
+  with_files(() => {
+    write_file("repeats.ore", file_of([
+      lab_reference(0, 20),
+      repeat("empty", 1, [4392, 4608]),
+      repeat("empty", 8, []),
+      repeat("edge", 9, [288, 512]),
+      repeat("edge", 11, [600, 600]),
+      repeat("over", 22, [600, 601]),
+      repeat("over", 24, [287, 512]),
+      repeat("timed", 25, [4402, 4608]),
+      repeat("timed", 32, [9010, 9010], live_ms: 20_000),
+      repeat("short", 33, [4412, 4608]),
+      with_40_channels(repeat("short", 35, [])),
+      repeat("worst", 46, [4422, 4608]),
+      repeat("worst", 48, [4432, 4608], live_ms: 50),
+      with_40_channels(repeat("worst", 49, [])),
+    ]))
+
+    expect run_command("repeats.ore -w Fe=6.2:6.6 -w Ti=4.3:4.7") == CommandResult {
+      stdout: """
+        Reference                  Verdict
+        XRF1@2021-02-01T06:00:00Z  accepted: offset 0.0 eV, gain 100.0000 eV
+
+        Sample  Measurement                Outcome
+        edge    XRF1@2021-02-01T06:09:00Z  summed using XRF1@2021-02-01T06:00:00Z
+        edge    XRF1@2021-02-01T06:11:00Z  summed using XRF1@2021-02-01T06:00:00Z
+        empty   XRF1@2021-02-01T06:01:00Z  summed using XRF1@2021-02-01T06:00:00Z
+        empty   XRF1@2021-02-01T06:08:00Z  summed using XRF1@2021-02-01T06:00:00Z
+        over    XRF1@2021-02-01T06:22:00Z  summed using XRF1@2021-02-01T06:00:00Z
+        over    XRF1@2021-02-01T06:24:00Z  summed using XRF1@2021-02-01T06:00:00Z
+        short   XRF1@2021-02-01T06:33:00Z  summed using XRF1@2021-02-01T06:00:00Z
+        short   XRF1@2021-02-01T06:35:00Z  summed using XRF1@2021-02-01T06:00:00Z
+        timed   XRF1@2021-02-01T06:25:00Z  summed using XRF1@2021-02-01T06:00:00Z
+        timed   XRF1@2021-02-01T06:32:00Z  summed using XRF1@2021-02-01T06:00:00Z
+        worst   XRF1@2021-02-01T06:46:00Z  summed using XRF1@2021-02-01T06:00:00Z
+        worst   XRF1@2021-02-01T06:48:00Z  summed using XRF1@2021-02-01T06:00:00Z
+        worst   XRF1@2021-02-01T06:49:00Z  summed using XRF1@2021-02-01T06:00:00Z
+
+        Sample  Summed  Live s  Below  Inside  Above  Total
+        edge         2  20.000      0    2000      0   2000
+        empty        2  20.000      0    9000      0   9000
+        over         2  20.000      0    2000      0   2000
+        short        2  20.000      0    9020      0   9020
+        timed        2  30.000      0   27030      0  27030
+        worst        3  20.050      0   18070      0  18070
+
+        Sample  Window  keV      Counts  Per live s     +/-
+        edge    Fe      6.2-6.6    2000    100.0000  2.2361
+        edge    Ti      4.3-4.7       0      0.0000  0.0000
+        empty   Fe      6.2-6.6    9000    450.0000  4.7434  repeats disagree: lowest XRF1@2021-02-01T06:08:00Z, highest XRF1@2021-02-01T06:01:00Z
+        empty   Ti      4.3-4.7       0      0.0000  0.0000
+        over    Fe      6.2-6.6    2000    100.0000  2.2361  repeats disagree: lowest XRF1@2021-02-01T06:24:00Z, highest XRF1@2021-02-01T06:22:00Z
+        over    Ti      4.3-4.7       0      0.0000  0.0000
+        short   Fe      6.2-6.6    9020    451.0000  4.7487  may be too low: not covered by 1 of 2 measurements
+        short   Ti      4.3-4.7       0      0.0000  0.0000  may be too low: not covered by 1 of 2 measurements
+        timed   Fe      6.2-6.6   27030    901.0000  5.4803
+        timed   Ti      4.3-4.7       0      0.0000  0.0000
+        worst   Fe      6.2-6.6   18070    901.2469  6.7045  may be too low: not covered by 1 of 3 measurements; repeats disagree: lowest XRF1@2021-02-01T06:46:00Z, highest XRF1@2021-02-01T06:48:00Z
+        worst   Ti      4.3-4.7       0      0.0000  0.0000  may be too low: not covered by 1 of 3 measurements
+
+        """,
+    }
+
+    printed = printed_csv("""
+      edge,Fe,6.2,6.6,2,20.000,2000,100.0000,2.2361,,,,,,,,
+      empty,Fe,6.2,6.6,2,20.000,9000,450.0000,4.7434,,,,,,,,
+      over,Fe,6.2,6.6,2,20.000,2000,100.0000,2.2361,,,,,,,,
+      short,Fe,6.2,6.6,2,20.000,9020,451.0000,4.7487,,,,,,,,
+      timed,Fe,6.2,6.6,2,30.000,27030,901.0000,5.4803,,,,,,,,
+      worst,Fe,6.2,6.6,3,20.050,18070,901.2469,6.7045,,,,,,,,
+
+      """)
+
+    expect run_command("repeats.ore --csv -w Fe=6.2:6.6") == CommandResult {
+      ..printed,
+      stderr: """
+        orespec: empty: in Fe=6.2:6.6, repeats disagree: lowest XRF1@2021-02-01T06:08:00Z, highest XRF1@2021-02-01T06:01:00Z
+        orespec: over: in Fe=6.2:6.6, repeats disagree: lowest XRF1@2021-02-01T06:24:00Z, highest XRF1@2021-02-01T06:22:00Z
+        orespec: short: the rate in Fe=6.2:6.6 may be too low: not covered by 1 of 2 measurements
+        orespec: worst: the rate in Fe=6.2:6.6 may be too low: not covered by 1 of 3 measurements
+        orespec: worst: in Fe=6.2:6.6, repeats disagree: lowest XRF1@2021-02-01T06:46:00Z, highest XRF1@2021-02-01T06:48:00Z
+
+        """,
     }
   })
 }
