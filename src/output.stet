@@ -5,6 +5,7 @@ import ./combine { Combined, Outcome }
 import ./energy { Kev, kev_text }
 import ./net_rates { Correction, NetCounts }
 import ./rates { Window, count_falling_short, rate_in }
+import ./repeats
 import ./runs { RunId }
 import ./selection { Reason, Reference }
 import ./sums { Sum }
@@ -227,10 +228,12 @@ pub fn warnings(combined: Combined, windows: [Window]) -> List<Text> {
 }
 
 fn rate_warning(sample: Str, window: Window, sum: Sum) -> Text? {
-  // A rate has no warning just if its window was covered for all of its live time.
-  claim (result is none) == every _, member in sum.members {
-    member.span.low <= window.low and window.high <= member.span.high
-  }
+  // A rate has no warning just if its repeats agree, and its window was covered for all of its live
+  // time.
+  claim (result is none)
+    == (not repeats.disagree(window, sum) and every _, member in sum.members {
+      member.span.low <= window.low and window.high <= member.span.high
+    })
 
   [mark] = warning_cells(window, sum) else return none
   "{sample}: the rate in {window} {mark}"

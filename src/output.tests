@@ -150,6 +150,24 @@ test "a rate is the true one, or else it's marked" (extents: Extents, a: HalfKev
   expect warnings(combined, [window]).size == row.count("may be too low")
 }
 
+type Others = List<(u32, u32)> where it.size <= 4
+
+// One run is good, and has 900 counts a second. The others may have any counts and live time.
+test "whatever is wrong with a repeat, a rate is near the true one or marked" (others: Others) {
+  var sum = Sum(grid, [iron.span()])
+  sum.add(run_of(:sample("A"), 0, [36_000, 0]), grid.scale)
+  for n, (counts, live_ms) in others {
+    if live_ms == 0 { continue }  // It would have been set aside.
+    sum.add(Run { ..run_of(:sample("A"), n + 1, [counts, 0]), live_ms }, grid.scale)
+  }
+
+  combined = Combined { references: [], outcomes: [], sums: Map.of_pairs([("A", sum)]) }
+  rate = rate_in(iron, sum)
+  marks = report(combined, [iron]).count("repeats disagree")
+  expect marks == 1 or 810 <= rate.counts * 1000 / rate.live_ms <= 1005
+  expect warnings(combined, [iron]).count(line => line.contains("repeats disagree")) == marks
+}
+
 type Thousandths = Int where 0 <= it <= 200
 type Spectra = List<[u32; 6]> where 1 <= it.size <= 3
 

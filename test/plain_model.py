@@ -7,6 +7,7 @@ What --csv prints is compared with the report for the same files and options.
 """
 import collections
 import csv
+import datetime
 import decimal
 import math
 import os
@@ -118,12 +119,30 @@ def covers(run, scales, window):
     return offset <= window[0] and window[1] <= offset + gain * len(run.counts)
 
 
+def run_id(run):
+    start = datetime.datetime(2027, 1, 4, 8) + datetime.timedelta(minutes=run.minute)
+    return f"{run.detector}@{start.isoformat()}Z"
+
+
 def warning(summed, scales, window):
-    """Returns the words after a rate, if some runs miss part of its window."""
-    short = sum(not covers(run, scales, window) for run in summed)
-    noun = "measurement" if len(summed) == 1 else "measurements"
-    words = f"may be too low: not covered by {short} of {len(summed)} {noun}".split()
-    return parsed([words])[0] if short else []
+    """Returns the words after a rate, if some runs miss part of its window, or the rest disagree."""
+    marks = []
+    counts = {
+        run: summed_below([run], scales, window[1]) - summed_below([run], scales, window[0])
+        for run in sorted(summed) if covers(run, scales, window)
+    }
+    if short := len(summed) - len(counts):
+        noun = "measurement" if len(summed) == 1 else "measurements"
+        marks.append(f"may be too low: not covered by {short} of {len(summed)} {noun}")
+
+    total, live_ms = sum(counts.values()), sum(run.live_ms for run in counts)
+    shares = {run: Fraction(total * run.live_ms, live_ms) for run in counts}
+    if any(abs(counts[run] - share) > share / 10 + 100 for run, share in shares.items()):
+        rates = {run_id(run): Fraction(counts[run], run.live_ms) for run in counts}
+        lowest, highest = min(rates, key=rates.get), max(rates, key=rates.get)
+        marks.append(f"repeats disagree: lowest {lowest}, highest {highest}")
+
+    return parsed(["; ".join(marks).split()])[0]
 
 
 def model(runs, edges, windows, max_drift):
@@ -222,12 +241,13 @@ def as_csv(report):
         if words[0] != "summed":
             warnings.append(f"orespec: {sample}: {run} was {' '.join(words)}")
 
-    for sample, name, ends, counts, rate, noise, *mark in rates:
+    for sample, name, ends, counts, rate, noise, *words in rates:
         low, high = ends.split("-")
         net = nets.get((sample, name), [""] * 8)
         rows.append([sample, name, low, high, *summed[sample], counts, rate, noise, *net])
-        if mark:
-            warnings.append(f"orespec: {sample}: the rate in {name}={low}:{high} {' '.join(mark)}")
+        for mark in filter(None, " ".join(words).split("; ")):
+            place = "in {}," if mark.startswith("repeats") else "the rate in {}"
+            warnings.append(f"orespec: {sample}: {place.format(f'{name}={low}:{high}')} {mark}")
 
     return rows, warnings
 
@@ -280,7 +300,7 @@ def check_day(seed):
     assert len(outcomes) == len({run[:3] for run in runs if run.sample}), seed
     called_summed = collections.Counter(row[0] for row in outcomes if row[2] == "summed")
     assert called_summed == {row[0]: row[1] for row in sums}, seed
-    phrases = ["the scale moved", "the same counts", "its other side"]
+    phrases = ["the scale moved", "the same counts", "its other side", "repeats disagree"]
     return collections.Counter({phrase: report.count(phrase) for phrase in phrases}, sums=len(sums))
 
 
@@ -329,9 +349,10 @@ def check_net_rates(seed):
 
     spans = [*windows.values(), *(band for own in bands.values() for band in own)]
     scales = {run: scale_for(run, runs, 1, spans) for run in runs if run.sample}
-    expected, seen = [], collections.Counter()
+    expected, marks, seen = [], [], collections.Counter()
     for sample in sorted({run.sample for run in scales if scales[run]}):
         summed = [run for run in scales if scales[run] and run.sample == sample]
+        marks += [warning(summed, scales, window) for window in windows.values()]
         for name in overlaps:
             row = net_row(name, summed, scales, windows, bands, overlaps)
             expected.append([sample, name, *row])
@@ -340,11 +361,14 @@ def check_net_rates(seed):
             seen["several others"] += int(row[0]) > 0 and len(overlaps[name]) > 1
 
     assert [row.split() for row in last_table.splitlines()[1:]] == expected, seed
+    rate_rows = earlier_tables.split("\n\n")[-1].splitlines()[1:]
+    assert parsed(row.split()[6:] for row in rate_rows) == marks, seed
+    seen["both marks"] = report.count("; repeats disagree")
     return seen
 
 
 checked = sum(map(check_day, range(300)), collections.Counter())
-assert checked["sums"] > 300 and len(checked) == 4 and min(checked.values()) > 20, checked
+assert checked["sums"] > 300 and len(checked) == 5 and min(checked.values()) > 20, checked
 
 checked = sum(map(check_net_rates, range(200)), collections.Counter())
-assert len(checked) == 6 and min(checked.values()) > 50, checked
+assert len(checked) == 7 and min(checked.values()) > 50, checked
