@@ -24,6 +24,7 @@
 11. Every figure and verdict in the CSV of rates is the one that the report gives for the same files
     and options.
 12. Whatever the names hold, a CSV reader finds seventeen cells in every row of the CSV of rates.
+13. If a rate's repeats disagree by README.md's rule, I'm told, with or without `--csv`.
 
 ## Other rules
 - A run is identified by its detector and start time. Identical copies count once. If copies differ
@@ -51,6 +52,7 @@
 - A window that covers part of a measurement's channel gets that part of its counts. The counts
   below each of its ends are rounded for each measurement, and a half goes up.
 - The mark "may be too low" changes no number and no exit code.
+- Repeats are compared by the whole counts that each brings to the window, and by their exact rates.
 - Windows may have the same name, unless a band or an overlap uses it. A window, a band or an
   overlap that's given twice counts as two, even if they're identical.
 - A band may overlap another window, or that window's bands.
@@ -63,7 +65,7 @@
   begins with `ORES`, or it has a zero byte in its first 4,096. Without `--out`, no file is written.
 - In either CSV, a name that a spreadsheet would run as a formula gets a `'` before it.
 - In the CSV of rates, only names are ever in quotes. If no sample has a sum, it's just the header.
-- With `--csv`, rules 3 and 4 are kept on standard error. Before the table is printed, it gets a
-  line for each measurement that's set aside and each rate that may be too low. If those lines can't
+- With `--csv`, rules 3, 4 and 13 are kept on standard error. Before the table is printed, it gets a
+  line for each measurement that's set aside, and then for each mark on a rate. If those lines can't
   be written, the table isn't either, and the exit code is 3.
 - `--out /dev/stdout` puts the sums on standard output even with `--csv`, ahead of the rates.

@@ -44,6 +44,22 @@ make false spikes that are one channel wide.
 | 2 | An option or a file was bad, and nothing was written. |
 | 3 | The sums, the report, or the CSV of rates or its warnings couldn't be written. |
 
+## Repeats that disagree
+
+Take a sample's summed measurements that cover a window. Each one's share is their total counts
+there, divided in proportion to live time. If any one's counts differ from its exact share by more
+than a tenth of that share plus 100, the rate is marked "repeats disagree: lowest RUN, highest RUN".
+Those have the lowest and the highest rate, and a tie goes to the first by detector and then time.
+The mark follows any "may be too low", and changes no number and no exit code. The files don't show
+which run is right, so all of them stay in the sum until you `--exclude` one.
+
+These still pass with no mark:
+- A spoiled run that's the only one to cover the window, or runs that are all spoiled alike.
+- A smaller difference. Of two equally long runs, one may be 18% below the other, or more if they're
+  faint. One with no counts at all passes beside one with up to 222.
+- A run that's spoiled only outside your windows, as in a band. A net rate has no mark of its own,
+  so look at the rates of its window and of each OTHER.
+
 ## Net rates
 
 A rate counts everything in its window. Two options, which can be repeated in any order, take off
@@ -142,14 +158,18 @@ The last eight are empty for a window with no band, and the five figures are emp
 one that a spreadsheet would run as a formula gets a `'`, so `-80 mesh` is imported as `'-80 mesh`.
 
 **Read standard error before you import the table.** The table has no cell to say that a measurement
-was set aside, or that a rate may be too low, so each of those gets a line there. This example gives
-two, and exit code 1:
+was set aside, that a rate may be too low, or that its repeats disagree, so each of those gets a line
+there. This example gives two, and exit code 1:
 
     orespec: core-17: XRF1@2027-01-04T14:05:00Z was set aside: nearest reference XRF1@2027-01-04T14:00:00Z was rejected
     orespec: core-18: XRF1@2027-01-04T14:10:00Z was set aside: nearest reference XRF1@2027-01-04T14:00:00Z was rejected
 
-A rate that may be too low changes no exit code, so a script has to look for those lines. To see why
-a reference was rejected, run the command again without `--csv`.
+A rate's marks change no exit code, so a script has to look for their lines, which have these forms:
+
+    orespec: SAMPLE: the rate in Fe=6.2:6.6 may be too low: not covered by 1 of 3 measurements
+    orespec: SAMPLE: in Fe=6.2:6.6, repeats disagree: lowest RUN, highest RUN
+
+To see why a reference was rejected, run the command again without `--csv`.
 
 ## Which measurements are summed
 
@@ -231,6 +251,9 @@ They say what holds if the program gives a result, and not that it always gives 
   0.0001. Writing out its digits, and its `+/-`, are only tested.
 - The number of summed measurements that don't cover a window is counted correctly. Printing the
   mark "may be too low" is only tested.
+- A rate gets a mark for its repeats if and only if they disagree by the rule above, and that mark
+  ends its last cell. Its wording, the two runs that it names, and printing that cell in the report
+  are only tested.
 
 The half count is for each measurement, and not for a sum. Over many measurements, the roundings can
 add up, in a channel, a rate or a net rate.
@@ -251,9 +274,10 @@ bands and overlaps that you named, using the right counts for each row, the back
 band, the overlap, the net itself, its variance, and rounding and printing the row.
 
 **The CSV of rates**
-- There's a warning for every measurement that's set aside, and for every rate whose window a summed
-  measurement didn't cover. No table is printed if the step that writes them reports a failure.
-  Their wording, and that they reach standard error, are only tested.
+- There's a warning for every measurement that's set aside, for every rate whose window a summed
+  measurement didn't cover, and for every rate whose repeats disagree. No table is printed if the
+  step that writes them reports a failure. Their wording, and that they reach standard error, are
+  only tested.
 - Each row has fifteen values besides its two names. That they're the right values, and that a CSV
   reader finds seventeen cells whatever the names hold, are only tested.
 

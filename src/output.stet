@@ -129,11 +129,29 @@ fn rate_cells(window: Window, sum: Sum) -> List<Text> {
 }
 
 fn warning_cells(window: Window, sum: Sum) -> List<Text> {
+  claim if coverage_mark(window, sum) is some(mark) { result is [cell] and cell.starts_with(mark) }
+  claim if repeats_mark(window, sum) is some(mark) { result is [cell] and cell.ends_with(mark) }
+
+  match (coverage_mark(window, sum), repeats_mark(window, sum)) {
+    (none, none) => []
+    (some(mark), none) | (none, some(mark)) => [mark]
+    (some(first), some(second)) => ["{first}; {second}"]
+  }
+}
+
+fn coverage_mark(window: Window, sum: Sum) -> Text? {
   short = count_falling_short(window, sum)
-  if short == 0 { return [] }
+  if short == 0 { return none }
 
   summed = sum.members.size.with_noun("measurement", "measurements")
-  ["may be too low: not covered by {short} of {summed}"]
+  "may be too low: not covered by {short} of {summed}"
+}
+
+fn repeats_mark(window: Window, sum: Sum) -> Text? {
+  claim (result is not none) == repeats.disagree(window, sum)
+
+  found = try repeats.disagreement(window, sum)
+  "repeats disagree: lowest {found.lowest}, highest {found.highest}"
 }
 
 fn net_table(combined: Combined, corrections: [Correction]) -> Text {
@@ -198,8 +216,8 @@ fn figure_cells(window: Window, correction: read Correction?, sum: Sum) -> List<
   }
 }
 
-// What the report says of a measurement that's set aside or a rate that may be too low, for which
-// the CSV of rates has no cells.
+// What the report says of a measurement that's set aside or a rate that's marked, for which the CSV
+// of rates has no cells.
 pub fn warnings(combined: Combined, windows: [Window]) -> List<Text> {
   claim every outcome in combined.outcomes {
     if outcome.decision is :set_aside(_) { result.has(outcome_warning(outcome)) }
@@ -207,7 +225,7 @@ pub fn warnings(combined: Combined, windows: [Window]) -> List<Text> {
 
   claim every sample, sum in combined.sums {
     every window in windows {
-      if rate_warning(sample, window, sum) is some(line) { result.has(line) }
+      every line in rate_warnings(sample, window, sum) { result.has(line) }
     }
   }
 
@@ -217,26 +235,35 @@ pub fn warnings(combined: Combined, windows: [Window]) -> List<Text> {
   for n, sample in samples {
     invariant every done in samples[..n] {
       every window in windows {
-        if rate_warning(done, window, combined.sums[done]) is some(line) { lines.has(line) }
+        every line in rate_warnings(done, window, combined.sums[done]) { lines.has(line) }
       }
     }
 
-    lines += windows.filter_map(window => rate_warning(sample, window, combined.sums[sample]))
+    lines += windows.flat_map(window => rate_warnings(sample, window, combined.sums[sample]))
   }
 
   lines
 }
 
-fn rate_warning(sample: Str, window: Window, sum: Sum) -> Text? {
-  // A rate has no warning just if its repeats agree, and its window was covered for all of its live
-  // time.
-  claim (result is none)
-    == (not repeats.disagree(window, sum) and every _, member in sum.members {
+fn rate_warnings(sample: Str, window: Window, sum: Sum) -> List<Text> {
+  // A rate has one warning if its window wasn't covered for all of its live time, and one if its
+  // repeats disagree.
+  claim {
+    is_covered = every _, member in sum.members {
       member.span.low <= window.low and window.high <= member.span.high
-    })
+    }
 
-  [mark] = warning_cells(window, sum) else return none
-  "{sample}: the rate in {window} {mark}"
+    result.size
+      == (if is_covered { 0 } else { 1 }) + if repeats.disagree(window, sum) { 1 } else { 0 }
+  }
+
+  var lines = List<Text>()
+  if coverage_mark(window, sum) is some(mark) {
+    lines.push("{sample}: the rate in {window} {mark}")
+  }
+
+  if repeats_mark(window, sum) is some(mark) { lines.push("{sample}: in {window}, {mark}") }
+  lines
 }
 
 fn outcome_warning(outcome: Outcome) -> Text {

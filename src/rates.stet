@@ -80,7 +80,7 @@ pub fn count_falling_short(window: Window, sum: Sum) -> Int {
     window.low < member.span.low or member.span.high < window.high
   })
 
-  sum.members.values().count(member => not member.span.covers(window.span()))
+  sum.members.count((_, member) => not member.span.covers(window.span()))
 }
 
 const places = 4

@@ -5,7 +5,13 @@ import ./spectrum { Binned, Count, Spectrum }
 
 // What one measurement brought to a sum. `spectrum` is its own channels, on its corrected scale,
 // and `span` is the energies that they cover.
-pub data Member { counts: Count, live_ms: u32, span: Span, spectrum: ProofOnly<Spectrum> }
+pub data Member {
+  counts: Count,
+  in_windows: Map<Span, Count>,
+  live_ms: u32,
+  span: Span,
+  spectrum: ProofOnly<Spectrum>,
+}
 
 pub spec fn Member.is_made_from(self, run: Run, scale: Scale) -> Bool {
   @counts == run.counts.sum()
@@ -86,6 +92,14 @@ pub type Sum {
     })
   }
 
+  claim every _, member in @members {
+    every window, _ in @in_windows {
+      member.in_windows.get(window) is some(count)
+        and count
+          == member.spectrum.nearest_below(window.high) - member.spectrum.nearest_below(window.low)
+    }
+  }
+
   // A tally has the live time and counts of every member that covers all its spans, and no other.
   claim every spans, tally in @tallies {
     every span: Span { tally.counts.has(span) == spans.has(span) }
@@ -117,6 +131,16 @@ pub fn Sum.new(grid: Grid, windows: [Span] = [], tallied: [List<Span>] = []) -> 
   Sum { grid, members: Map(), binned: Binned { below: 0, channels, above: 0 }, in_windows, tallies }
 }
 
+fn counts_by_window(corrected: Spectrum, windows: [Span]) -> Map<Span, Count> {
+  claim every window in windows {
+    result.get(window) is some(count)
+      and count == corrected.nearest_below(window.high) - corrected.nearest_below(window.low)
+      and count <= corrected.counts.sum()
+  }
+
+  Map.of(windows, window => (window, corrected.counts_between(window.low, window.high)))
+}
+
 // Adds a measurement whose true energy scale is `scale`.
 pub fn Sum.add(edit self, run: Run, scale: Scale) {
   // No measurement enters a sum twice.
@@ -129,13 +153,14 @@ pub fn Sum.add(edit self, run: Run, scale: Scale) {
   claim @grid == old @grid
 
   claim every other: RunId {
-    other == run.id or @members.get(other) == (old @members).get(other)
+    other == run.id or identical(@members.get(other), (old @members).get(other))
   }
 
   counts: List<Count> = run.counts.map(count => Count(count))
   corrected = Spectrum(scale, counts)
   member = Member {
     counts: counts.sum(),
+    in_windows: counts_by_window(corrected, @in_windows.keys()),
     live_ms: run.live_ms,
     span: Span { low: scale.edge(0), high: scale.edge(counts.size) },
     spectrum: proof_only(corrected),
@@ -143,9 +168,7 @@ pub fn Sum.add(edit self, run: Run, scale: Scale) {
 
   @total = @total.checked_add(member.counts) else fail TooManyCounts {}
   @binned.add(corrected.rebin(@grid))
-  for window, edit count in @in_windows {
-    count += corrected.counts_between(window.low, window.high)
-  }
+  for window, edit count in @in_windows { count += member.in_windows[window] }
 
   for spans, edit tally in @tallies {
     invariant every key, now in @tallies {

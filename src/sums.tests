@@ -40,6 +40,7 @@ test "a total that an Int can't hold is refused" {
   total = Int.max_value() - 1
   member = Member {
     counts: total,
+    in_windows: Map(),
     live_ms: 0,
     span: Span { low: 0, high: 1 },
     spectrum: proof_only(Spectrum(grid.scale, [total])),

@@ -57,8 +57,24 @@ def check_net_rates(samples, others):
         assert ran.stdout.count(b"not detected") == samples * (others + 1)
 
 
+def check_repeats(measurements, windows):
+    """Every channel is full, and the live times rise from 1 ms, so every rate is marked."""
+    spikes = [0] * 128
+    spikes[2] = spikes[125] = 2**32 - 1
+    records = [calibration("XRF1", 0, 0.25, 0.25), reference([0.625, 31.375], 0, 1, spikes)]
+    records += [measurement("S", n + 1, n + 1, [2**32 - 1] * 128) for n in range(measurements)]
+    save("repeats.ore", records)
+    command = [os.environ["PROGRAM"], "repeats.ore", "--max-age", "9000h", "--channels", "1600"]
+    command += [f"--window=W{n}=0:31.{n:04}" for n in range(windows)]
+    ran = subprocess.run(command, capture_output=True, timeout=30)
+    assert ran.returncode == 0, ran.stderr
+    assert ran.stdout.count(b"highest XRF1@2027-01-04T08:01:00Z") == windows
+
+
 check("wide.ore", channels=65_536, gain=0.001, measurements=300)
 check("many.ore", channels=128, gain=0.25, measurements=100_000)
 check("copies.ore", channels=128, gain=0.25, measurements=100_000, are_copies=True)
 check_net_rates(samples=50_000, others=2)
 check_net_rates(samples=3, others=1000)
+check_repeats(measurements=60_000, windows=10)
+check_repeats(measurements=500, windows=2000)

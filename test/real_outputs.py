@@ -46,3 +46,12 @@ if os.path.exists("/dev/full"):
     # Rates aren't printed without the warnings that go with them.
     ran = run("--csv", "-w", "Fe=6.2:6.6", stderr=open("/dev/full", "w"))
     assert (ran.returncode, ran.stdout) == (3, ""), ran
+
+    # That holds where the only warning is that repeats disagree.
+    head = simulate.calibration("XRF1", 0, simulate.GAIN, simulate.RESOLUTION)
+    simulate.save("empty.ore", [head, simulate.measurement("core-17", 7, 50_000, [0] * 2048)])
+    spoiled = "empty.ore --csv -w Fe=6.2:6.6 -x XRF1@2027-01-04T14:00:00Z --max-drift 1".split()
+    ran = run(*spoiled)
+    assert ran.returncode == 0 and ran.stderr.count("repeats disagree") == 1, ran
+    ran = run(*spoiled, stderr=open("/dev/full", "w"))
+    assert (ran.returncode, ran.stdout) == (3, ""), ran
