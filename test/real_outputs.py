@@ -37,6 +37,11 @@ os.close(write_end)
 assert open(read_end).read() == pathlib.Path("sums.csv").read_text()
 assert (piping.communicate(timeout=30)[0], piping.returncode) == (report, 1)
 
+# The sums don't replace the file that the rates go to.
+ran = run("--csv", "-w", "Fe=6.2:6.6", "-o", "r.csv", stdout=open("r.csv", "w"))
+assert (ran.returncode, pathlib.Path("r.csv").read_text()) == (2, ""), ran
+assert "standard output" in ran.stderr, ran
+
 if os.path.exists("/dev/full"):
     ran = run(stdout=open("/dev/full", "w"))
     assert ran.returncode == 3 and "the report is incomplete" in ran.stderr, ran
