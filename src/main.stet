@@ -1,5 +1,6 @@
 // The orespec command: reads its options and files, saves the sums and prints the report.
 import cli
+import file_details
 import io
 import system
 import ./backgrounds { BadCorrection }
@@ -117,6 +118,20 @@ fn protection_of(path: Path) -> Protected? {
         looked_at == path and not (found is some(stat) and stat.kind == :file)
       }) or not shows_a_raw_sign(path.display(), contents)
     }
+  }
+
+  // Nor is the regular file that standard output goes to, unless the path is a symbolic link. A
+  // save writes to the stream through such a link, and replaces nothing.
+  claim if succeeds and result is none {
+    (any io.stat(looked_at) returned found {
+      looked_at == path and not (found is some(stat) and stat.kind == :file)
+    })
+      or (any io.is_same_file(compared, printed) returned is_same {
+        compared == path and printed.display() == "/dev/stdout" and not is_same
+      })
+      or any file_details.metadata(looked_at, follow) returned found {
+        looked_at == path and not follow and found is some(own) and own.kind == :link
+      }
   }
 
   stat = io.stat(path) else return none

@@ -1,5 +1,6 @@
 #!/usr/bin/env python3
 """Sends the built program's results to links, a pipe and a full disk."""
+import itertools
 import os
 import pathlib
 import subprocess
@@ -41,6 +42,32 @@ assert (piping.communicate(timeout=30)[0], piping.returncode) == (report, 1)
 ran = run("--csv", "-w", "Fe=6.2:6.6", "-o", "r.csv", stdout=open("r.csv", "w"))
 assert (ran.returncode, pathlib.Path("r.csv").read_text()) == (2, ""), ran
 assert "standard output" in ran.stderr, ran
+
+# Whatever --out is called, either all that's printed and saved can be found afterward, or the run is
+# refused and nothing is changed.
+os.mkdir("folder")
+os.link("r.csv", "hard")
+links = {"soft": "r.csv", "softer": "soft", "folder/up": "../r.csv", "here": ".", "out": "/dev/stdout"}
+for link, target in links.items():
+    os.symlink(target, link)
+
+same = ["r.csv", "./r.csv", "folder/../r.csv", os.path.abspath("r.csv"), "here/r.csv"]
+same += ["hard", "soft", "softer", "folder/up"]
+streams = ["/dev/stdout", "/dev/fd/1", "out", *filter(os.path.exists, ["/proc/self/fd/1"])]
+sums = pathlib.Path("sums.csv").read_text()
+for form, mode, out in itertools.product([[], ["--csv"]], "wa", [*same, *streams, "sums.csv"]):
+    printed = run("-w", "Fe=6.2:6.6", *form).stdout
+    pathlib.Path("r.csv").write_text("earlier\n")
+    ran = run("-w", "Fe=6.2:6.6", *form, "-o", out, stdout=open("r.csv", mode))
+    added = "" if out in same else sums * (out in streams) + printed
+    assert pathlib.Path("r.csv").read_text() == "earlier\n" * (mode == "a") + added, (mode, out)
+    assert os.path.samefile("r.csv", "hard") and pathlib.Path("sums.csv").read_text() == sums, out
+    assert ran.returncode == (2 if out in same else 1), ran
+    assert ("the file that standard output goes to" in ran.stderr) == (out in same), ran
+
+# Only a regular file can be replaced.
+assert run("-o", "/dev/stdout").stdout == sums + report
+assert run("-o", "/dev/null", stdout=open("/dev/null", "w")).returncode == 1
 
 if os.path.exists("/dev/full"):
     ran = run(stdout=open("/dev/full", "w"))
