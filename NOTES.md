@@ -1,9 +1,9 @@
 # Notes
 
 ## Open questions
-- **Should the CSV of rates have a column for "may be too low"?** Its seventeen columns are fixed,
-  so the mark goes to standard error, and the exit code stays 0. A database that imports just the
-  table can't tell such a rate from a sound one.
+- **May the program look at where standard error goes too?** With `--csv -o sums.csv 2> sums.csv`,
+  the sums replace the file that the warnings go to, so they're lost, against rules 3, 4 and 13. It
+  could be refused as it is for standard output, but that's the only stream that it may look at.
 
 ## Rules that must always hold
 1. No count is lost or invented. A sum holds, in whole numbers, exactly the counts of the
@@ -61,8 +61,11 @@
 - A verdict isn't marked when its bands hold few counts.
 - One unreadable or damaged file stops the whole run. So does having no measurements at all, or an
   `--exclude` that matches no run.
-- `--out` replaces any file but one that may be raw: its name ends in `.ore` (in either case), it
-  begins with `ORES`, or it has a zero byte in its first 4,096. Without `--out`, no file is written.
+- `--out` replaces any file but standard output's, or one that may be raw: its name ends in `.ore`
+  (in either case), it begins with `ORES`, or it has a zero byte in its first 4,096. Without `--out`,
+  no file is written.
+- A hard or symbolic link to standard output's file is a name for it, and is refused. A stream's own
+  name, such as `/dev/fd/1`, or a link straight to one, works as `/dev/stdout` does.
 - In either CSV, a name that a spreadsheet would run as a formula gets a `'` before it.
 - In the CSV of rates, only names are ever in quotes. If no sample has a sum, it's just the header.
 - With `--csv`, rules 3, 4 and 13 are kept on standard error. Before the table is printed, it gets a

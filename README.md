@@ -37,6 +37,10 @@ sums.csv doesn't mark channels that some measurements didn't reach, and gives th
 for them too. Each measurement is rounded to whole counts by itself, so very many faint runs can
 make false spikes that are one channel wide.
 
+`--out` is refused, with exit code 2, if it names the regular file that standard output goes to, by
+any name, as in `-o r.csv > r.csv`. To have both there, use `--out /dev/stdout`. The file that
+standard error goes to isn't checked, so `-o r.csv 2> r.csv` loses what's written there.
+
 | Exit code | Meaning |
 |-|-|
 | 0 | Every measurement was summed. |
@@ -313,6 +317,9 @@ band, the overlap, the net itself, its variance, and rounding and printing the r
   check lets no existing file be replaced whose name ends in `.ore`, that begins with `ORES`, or
   that has a zero byte in its first 4,096. It can't see a file that another program puts there
   after the check, or know a raw file that has lost all three signs.
+- Nor does the check pass a regular file that the system says is standard output's, unless the path
+  is a symbolic link. That a link to that file is refused, and that one to the stream replaces
+  nothing, are only tested.
 
 ### Checked at run time
 

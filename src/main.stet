@@ -16,7 +16,7 @@ import ./runs { Run, RunId }
 import ./selection { Policy }
 import ./sums { TooManyCounts }
 
-// No file is changed but the output, and that only after it's been found not to be a raw file.
+// No file is changed but the output, and that only after it's been found safe to replace.
 claim never uses files except [files.read, io.save_or_print]
 claim before io.save_or_print(out, _) { out is some(path) and protection_of(path) returned none }
 
@@ -93,9 +93,10 @@ fn check_inside(kind: Str, windows: [Window], grid: Grid) {
 const head_size = 4096
 
 // Why the output mustn't be replaced.
-table Protected | description: Str {
-  ore_file      | "an .ore file"
-  binary_file   | "a binary file that may be a damaged .ore file"
+table Protected   | description: Str {
+  ore_file        | "an .ore file"
+  binary_file     | "a binary file that may be a damaged .ore file"
+  standard_output | "the file that standard output goes to"
 }
 
 spec fn shows_a_raw_sign(name: Str, contents: [u8]) -> Bool {
@@ -126,9 +127,7 @@ fn protection_of(path: Path) -> Protected? {
     (any io.stat(looked_at) returned found {
       looked_at == path and not (found is some(stat) and stat.kind == :file)
     })
-      or (any io.is_same_file(compared, printed) returned is_same {
-        compared == path and printed.display() == "/dev/stdout" and not is_same
-      })
+      or io.is_same_file(path, stdout_path()) returned false
       or any file_details.metadata(looked_at, follow) returned found {
         looked_at == path and not follow and found is some(own) and own.kind == :link
       }
@@ -137,11 +136,26 @@ fn protection_of(path: Path) -> Protected? {
   stat = io.stat(path) else return none
   if stat.kind != :file { return none }
   if path.display().lower_ascii().ends_with(".ore") { return :ore_file }
+  if io.is_same_file(path, stdout_path()) and not is_stream_link(path) { return :standard_output }
 
   file = io.open(path)
   head = file.read_exact(0, min(file.size(), head_size)) else fail file.error(:changed)
   if head.starts_with(ore_file.signature) { return :ore_file }
   if head.has(0) { :binary_file } else { none }
+}
+
+fn stdout_path() -> Path { "/dev/stdout" }
+
+// Whether this is a link that stands for an open stream, as /dev/stdout does, or leads straight to
+// one. Any other link is just another name for its file.
+fn is_stream_link(path: Path) -> Bool {
+  own = file_details.metadata(path, follow: false) else return false
+  own.kind == :link
+    and (is_stream_name(path.display()) or is_stream_name(file_details.link_target(path)))
+}
+
+fn is_stream_name(name: [u8]) -> Bool {
+  name.starts_with("/dev/std") or name.starts_with("/dev/fd/") or name.starts_with("/proc/")
 }
 
 fn save_spectra(out: Path, combined: Combined) {
