@@ -126,6 +126,8 @@ error isn't in `+/-` or the limit.
 - **A narrow band with only a few counts** can read low by chance, which lowers the limit too. If a
   window has about 10 counts of background, and its one band is a quarter as wide, an absent element
   is detected 4% of the time. If you can, make each band as wide as its window.
+- **Shared bands** count as independent, so the limit can be too low. With two OTHERs that share two
+  narrow bands, and FACTORs of 1, an absent element was detected about four times as often.
 - **Very many faint runs** are each rounded by themselves, and `+/-` and the limit don't allow for
   that. With 3,000 runs of about half a count in each channel, an absent element can be detected
   more often than not. Fewer, longer runs avoid it.
@@ -160,6 +162,8 @@ rates.csv has a row for each row of the report's table of rates, in the same ord
 The last eight are empty for a window with no band, and the five figures are empty if the verdict is
 "not covered". Numbers are written as in the report. As in sums.csv, a name may be in quotes, and
 one that a spreadsheet would run as a formula gets a `'`, so `-80 mesh` is imported as `'-80 mesh`.
+That can happen inside a name too, after a `,` or a `;`, so `core-17,-80 mesh` is imported as
+`core-17,'-80 mesh`. And `'-80 mesh` gains a second `'`.
 
 **Read standard error before you import the table.** The table has no cell to say that a measurement
 was set aside, that a rate may be too low, or that its repeats disagree, so each of those gets a line
@@ -186,6 +190,10 @@ live time and counts, channel for channel, and hold at least 1,000 counts each. 
 unnoticed. Nothing shows which label is right, so all the copies are set aside, and you choose one
 by excluding the others. One that's set aside for another reason still counts as a copy.
 
+A copy that's padded with empty channels isn't noticed, and nor are runs that overlap in time on one
+detector, such as a partial export and the full one with another start. Both are summed, so the
+counts and live time are too high and `+/-` is too low, though the rate stays about right.
+
 References aren't compared for the same counts. One that's exported again with another start time
 serves at both times, with no warning. It can then give a measurement a stale scale, or hide a
 movement from the check below, so that counts land at the wrong energies and rates and verdicts are
@@ -211,6 +219,8 @@ The files can't say when a scale moved, or how far it had at a rejected referenc
   a jump of any size, for a measurement in the nearest 12% of the time between them, by default.
 - Any jump, if there's no reference on the other side within `--max-age`.
 - A scale that moves and comes back between two references.
+- Drift during a long run, since a run's time is taken from its start. A four-hour run that began
+  just after its reference read 792 counts a second for 900.
 - Drift at energies beyond all the known lines, windows and bands, which the saved sums still have.
 - A scale that's wrong at a window in both references alike, as when the detector isn't linear.
 
