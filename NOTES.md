@@ -62,8 +62,8 @@
 - One unreadable or damaged file stops the whole run. So does having no measurements at all, or an
   `--exclude` that matches no run.
 - `--out` replaces any file but standard output's, or one that may be raw: its name ends in `.ore`
-  (in either case), it begins with `ORES`, or it has a zero byte in its first 4,096. Without `--out`,
-  no file is written.
+  (in either case), it begins with `ORES`, or it has a zero byte in its first 4,096. Without
+  `--out`, no file is written.
 - A hard or symbolic link to standard output's file is a name for it, and is refused. A stream's own
   name, such as `/dev/fd/1`, or a link straight to one, works as `/dev/stdout` does.
 - In either CSV, a name that a spreadsheet would run as a formula gets a `'` before it.

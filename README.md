@@ -241,8 +241,8 @@ the scale unnoticed.
 
 Wrong peaks still pass the last check if even one line has no such peak below it: its Kα peak may be
 absorbed, cut off or merged with another, or the line may have been paired with another element's
-peak. Listing the highest line's Kβ as a known line too makes that much less likely. A good
-reference is rejected if you list only Kβ lines.
+peak. So it helps to list the highest line's Kβ as a known line too. But don't list only Kβ lines,
+or a good reference will be rejected.
 
 ## How it's checked
 
@@ -299,9 +299,9 @@ band, the overlap, the net itself, its variance, and rounding and printing the r
 - Every named file is read, and what's combined is just the runs that were decoded, less those
   excluded. The channels and limits are the ones in the options.
 - The references that are judged are just the ones among those runs. One is accepted only if its
-  copies agree, and the peaks that were found and the scale that was fitted pass the checks
-  above. The fourth, on the gain's uncertainty, is only tested. So are finding the peaks and their
-  heights, fitting the scale, and that a good reference is accepted.
+  copies agree, and the peaks that were found and the scale that was fitted pass every check above
+  but the fourth. That one, on the gain's uncertainty, is only tested. So are finding the peaks and
+  their heights, fitting the scale, and that a good reference is accepted.
 - A measurement is summed if and only if the records with its detector and start time agree, its
   live time is possible, the nearest reference with its detector and calibration is accepted and
   within the time limit, it has no copy under another label, and its drift is within the limit, both
@@ -315,7 +315,7 @@ band, the overlap, the net itself, its variance, and rounding and printing the r
   outcome is "summed" are just the ones in the sums.
 - "The same counts" names the first of the other copies, and is given only if no earlier reason
   applies. "The scale moved" names the two references in order, and comes next. A rejected
-  reference on the other side is the nearest one there, and is given only if no other reason applies.
+  reference on the other side is the nearest one there, and is given only if no other reason is.
 - The report's words for a measurement rightly begin with "summed" or "set aside", and those for a
   reference with "accepted" or "rejected". The rest of its text is only tested.
 - Once the results are written, the exit code is 0 if every outcome is "summed", and otherwise 1.
@@ -327,9 +327,9 @@ band, the overlap, the net itself, its variance, and rounding and printing the r
   check lets no existing file be replaced whose name ends in `.ore`, that begins with `ORES`, or
   that has a zero byte in its first 4,096. It can't see a file that another program puts there
   after the check, or know a raw file that has lost all three signs.
-- Nor does the check pass a regular file that the system says is standard output's, unless the path
-  is a symbolic link. That a link to that file is refused, and that one to the stream replaces
-  nothing, are only tested.
+- The check passes a regular file only if it was found to differ from standard output's, or the path
+  is a symbolic link. Finding standard output's file, that a link to it is refused, and that a link
+  to the stream replaces nothing, are only tested.
 
 ### Checked at run time
 

@@ -131,6 +131,8 @@ fn rate_cells(window: Window, sum: Sum) -> List<Text> {
 fn warning_cells(window: Window, sum: Sum) -> List<Text> {
   claim if coverage_mark(window, sum) is some(mark) { result is [cell] and cell.starts_with(mark) }
   claim if repeats_mark(window, sum) is some(mark) { result is [cell] and cell.ends_with(mark) }
+  claim result.is_empty()
+    == (coverage_mark(window, sum) is none and repeats_mark(window, sum) is none)
 
   match (coverage_mark(window, sum), repeats_mark(window, sum)) {
     (none, none) => []

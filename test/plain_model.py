@@ -125,7 +125,7 @@ def run_id(run):
 
 
 def warning(summed, scales, window):
-    """Returns the words after a rate, if some runs miss part of its window, or the rest disagree."""
+    """Returns the words after a rate, if some runs miss part of its window or the rest differ."""
     marks = []
     counts = {
         run: summed_below([run], scales, window[1]) - summed_below([run], scales, window[0])

@@ -43,11 +43,12 @@ ran = run("--csv", "-w", "Fe=6.2:6.6", "-o", "r.csv", stdout=open("r.csv", "w"))
 assert (ran.returncode, pathlib.Path("r.csv").read_text()) == (2, ""), ran
 assert "standard output" in ran.stderr, ran
 
-# Whatever --out is called, either all that's printed and saved can be found afterward, or the run is
-# refused and nothing is changed.
+# Whatever --out is called, either all that's printed and saved can be found afterward, or the run
+# is refused and nothing is changed.
 os.mkdir("folder")
 os.link("r.csv", "hard")
-links = {"soft": "r.csv", "softer": "soft", "folder/up": "../r.csv", "here": ".", "out": "/dev/stdout"}
+links = {"soft": "r.csv", "softer": "soft", "folder/up": "../r.csv", "here": "."}
+links["out"] = "/dev/stdout"
 for link, target in links.items():
     os.symlink(target, link)
 
