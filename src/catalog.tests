@@ -1,4 +1,4 @@
-import ./fixtures { catalog_of, id_at, run_of }
+import ./fixtures { catalog_of, id_at, on_detector, run_of }
 
 fn original() -> Run { run_of(:sample("A"), 1, [5, 6]) }
 
@@ -20,6 +20,6 @@ test "copies that differ in any way are disputed, even by a minority" {
 }
 
 test "equal counts from another time or detector are another run" {
-  other = Run { ..original(), id: each(id_at(2), RunId { ..id_at(1), detector: "X2" }) }
+  other = each(Run { ..original(), id: id_at(2) }, on_detector("X2", original()))
   expect catalog_of([original(), other]).entries.size == 2
 }

@@ -1,5 +1,7 @@
 import ./energy { Kev, Scale, Width }
-import ./fixtures { blank_reference_at, catalog_of, counts_of_lines, id_at, reference_at, run_of }
+import ./fixtures {
+  blank_reference_at, catalog_of, counts_of_lines, id_at, on_detector, reference_at, run_of,
+}
 import ./runs { Calibration, Run }
 import ./spectrum { Binned }
 
@@ -113,11 +115,8 @@ data Export { source: Source, slot: Slot, is_on_x2: Bool, is_of_b: Bool, is_reca
 
 fn Export.labeled(self, take run: Run) -> Run {
   resolution: Width = if @is_recalibrated { 0.18 } else { 0.16 }
-  Run {
-    ..run,
-    id: RunId { ..run.id, detector: if @is_on_x2 { "X2" } else { "X1" } },
-    calibration: Calibration { ..run.calibration, resolution },
-  }
+  calibration = Calibration { ..run.calibration, resolution }
+  on_detector(if @is_on_x2 { "X2" } else { "X1" }, Run { ..run, calibration })
 }
 
 // Each source's counts are in a channel of their own, so the sums show how often it went in.

@@ -1,8 +1,7 @@
-import ./fixtures { catalog_of, id_at, run_of }
+import ./fixtures { catalog_of, id_at, on_detector, run_of }
 import ./runs { Calibration }
 
 fn original_at(minute: Int) -> Run { run_of(:sample("A"), minute, [600, 400]) }
-fn on_x0(take run: Run) -> Run { Run { ..run, id: RunId { ..run.id, detector: "X0" } } }
 
 fn copy_of(run: Run, others: [Run]) -> RunId? {
   gathered = catalog_of(others + [run])
@@ -12,7 +11,7 @@ fn copy_of(run: Run, others: [Run]) -> RunId? {
 test "a copy may have another time, detector, sample or calibration" {
   other = each(
     original_at(2),
-    on_x0(original_at(1)),
+    on_detector("X0", original_at(1)),
     Run { ..original_at(2), subject: :sample("B") },
     Run { ..original_at(2), calibration: Calibration { ..fixtures.calibration, resolution: 0.2 } },
   )
@@ -42,8 +41,8 @@ test "copies hold at least 1,000 counts" {
 
 test "the first of the others is named, by detector and then time" {
   expect copy_of(original_at(1), [original_at(3), original_at(2), original_at(10)]) == id_at(2)
-  expect copy_of(original_at(2), [original_at(1), on_x0(original_at(3))])
-    == on_x0(original_at(3)).id
+  on_x0 = on_detector("X0", original_at(3))
+  expect copy_of(original_at(2), [original_at(1), on_x0]) == on_x0.id
 }
 
 test "any version of a disputed run counts as a copy" {

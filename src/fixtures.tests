@@ -5,7 +5,7 @@ import ./catalog { Catalog }
 import ./drift { Tolerances }
 import ./energy { Kev, Scale }
 import ./rates { Window }
-import ./runs { Calibration, Run, RunId, Subject }
+import ./runs { Calibration, Name, Run, RunId, Subject }
 import ./selection { Policy }
 
 pub const nominal = Scale { offset: 0, gain: 0.02 }
@@ -17,6 +17,10 @@ pub fn id_at(minute: Int) -> RunId {
 
 pub fn run_of(take subject: Subject, minute: Int, counts: [u32]) -> Run {
   Run { id: id_at(minute), subject, calibration, real_ms: 50_000, live_ms: 40_000, counts }
+}
+
+pub fn on_detector(detector: Name, take run: Run) -> Run {
+  Run { ..run, id: RunId { ..run.id, detector } }
 }
 
 // Puts a header and a checksum around records.

@@ -3,7 +3,9 @@ import server/scenarios {
   CommandResult, check_all_or_nothing, check_concurrent, read_file, run_command, write_file,
 }
 import ./energy { Kev }
-import ./fixtures { blank_reference_at, counts_of_lines, file_of, id_at, reference_at, run_of }
+import ./fixtures {
+  blank_reference_at, counts_of_lines, file_of, id_at, on_detector, reference_at, run_of,
+}
 import ./runs { Calibration, Name, Run, Subject }
 
 // Two common channels, which match the second and third of a corrected measurement.
@@ -493,10 +495,6 @@ fn pairs(peaks: [(Int, u32, u32)]) -> List<u32> {
   }
 
   counts
-}
-
-fn on_detector(detector: Name, take run: Run) -> Run {
-  Run { ..run, id: RunId { ..run.id, detector } }
 }
 
 // Its known lines belong in channels 63 and 171, and the ones after those.

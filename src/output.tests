@@ -1,5 +1,7 @@
 import ./energy { Grid, Kev, Scale }
-import ./fixtures { blank_reference_at, catalog_of, counts_of_lines, id_at, reference_at, run_of }
+import ./fixtures {
+  blank_reference_at, catalog_of, counts_of_lines, id_at, on_detector, reference_at, run_of,
+}
 import ./runs { Name, Run }
 
 // This covers the second and third channels of a measurement whose offset has drifted to 0.1 keV.
@@ -99,7 +101,7 @@ test "the report says when copies differ, or there's no reference" {
     reference_at(60),
     run_of(:sample("B"), 60, [1]),
     run_of(:sample("B"), 61, [1]),
-    Run { ..run_of(:sample("C"), 1, [1]), id: RunId { ..id_at(1), detector: "X2" } },
+    on_detector("X2", run_of(:sample("C"), 1, [1])),
   ])
 
   expect outcome_table(combined) == """

@@ -1,5 +1,5 @@
 import ./energy { Grid, Scale }
-import ./fixtures { id_at, run_of }
+import ./fixtures { id_at, on_detector, run_of }
 import ./runs { Run }
 
 const grid = Grid { scale: Scale { offset: 0, gain: 1 }, channels: 2 }
@@ -33,10 +33,7 @@ test "the lowest and highest go by rate, and not by counts" {
 }
 
 test "a tie goes to the first by detector and then time, in any order" {
-  on_x2 = [run_with(1, 0), run_with(2, 9000)].map(run => {
-    Run { ..run, id: RunId { ..run.id, detector: "X2" } }
-  })
-
+  on_x2 = [run_with(1, 0), run_with(2, 9000)].map(run => on_detector("X2", run))
   held =
     on_x2 + [run_with(3, 0), run_with(4, 18_000, live_ms: 2000), run_with(5, 0), run_with(6, 9000)]
   expect judged(held) == between(3, 4) and judged(held.reversed()) == between(3, 4)

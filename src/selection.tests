@@ -1,5 +1,7 @@
 import ./energy { Kev }
-import ./fixtures { blank_reference_at, catalog_of, id_at, reference_at, run_of, usual_policy }
+import ./fixtures {
+  blank_reference_at, catalog_of, id_at, on_detector, reference_at, run_of, usual_policy,
+}
 
 fn measurement() -> Run { run_of(:sample("A"), 600, [1]) }
 
@@ -24,13 +26,10 @@ test "a tie goes to the earlier reference" {
 }
 
 test "a reference from another detector or calibration doesn't count" {
-  other = each(
-    Run { ..reference_at(599), id: RunId { ..id_at(599), detector: "X2" } },
-    Run {
-      ..reference_at(599),
-      calibration: Calibration { ..fixtures.calibration, resolution: 0.2 },
-    },
-  )
+  other = each(on_detector("X2", reference_at(599)), Run {
+    ..reference_at(599),
+    calibration: Calibration { ..fixtures.calibration, resolution: 0.2 },
+  })
 
   expect decided([other]) == :set_aside(:no_reference)
   expect decided([other, reference_at(500)]).uses_reference_at(500)
@@ -83,7 +82,7 @@ test "rejected, disputed and unrelated references don't hide an accepted one tha
   between: List<Run> = each(
     [blank_reference_at(660)],
     [reference_at(660), reference_at(660, offset: 0.001)],
-    [Run { ..reference_at(660), id: RunId { ..id_at(660), detector: "X2" } }],
+    [on_detector("X2", reference_at(660))],
     [
       Run {
         ..reference_at(660),
@@ -123,7 +122,7 @@ test "a rejected reference counts only if it's the nearest on the other side tha
     [reference_at(700), blank_reference_at(701)],
     [blank_reference_at(499)],
     [blank_reference_at(1081)],
-    [Run { ..blank_reference_at(701), id: RunId { ..id_at(701), detector: "X2" } }],
+    [on_detector("X2", blank_reference_at(701))],
     [
       Run {
         ..blank_reference_at(701),
