@@ -6,7 +6,8 @@ import ./energy { Kev }
 import ./fixtures {
   blank_reference_at, counts_of_lines, file_of, id_at, on_detector, reference_at, run_of,
 }
-import ./runs { Calibration, Name, Run, Subject }
+import ./lab { counts_from, lab_reference, lab_run, measurement, on_background, wide_with_pairs }
+import ./runs { Name, Run }
 
 // Two common channels, which match the second and third of a corrected measurement.
 const small_grid = "--start 0.12 --channels 2"
@@ -294,38 +295,15 @@ test "a measurement is set aside if the scale jumped between its references" wit
   })
 }
 
-// The laboratory's own cases follow. Each run has 72 channels, and starts some minutes after 06:00.
-fn lab_run(take subject: Subject, minute: Int, first: Int, peak: [u32]) -> Run {
-  scale = Scale { offset: 0, gain: 0.100663296 }
-  Run {
-    id: RunId { detector: "XRF1", started: Moment.from_seconds(1_612_159_200 + 60 * minute) },
-    subject,
-    calibration: Calibration { scale, resolution: 0.201326592 },
-    real_ms: 30_000,
-    live_ms: 10_000,
-    counts: List.filled_by(72, channel => peak.get(channel - first) else 0),
-  }
-}
-
-// Its peaks are 43 channels apart, and the lower one is in channel `first` and the next.
-fn lab_reference(minute: Int, first: Int) -> Run {
-  peaks = List.filled_by(45, n => u32(if n % 43 < 2 { 10_000 } else { 0 }))
-  lab_run(:reference([2.1, 6.4]), minute, first, peaks)
-}
-
-fn core(minute: Int, first: Int, peak: [u32]) -> Run {
-  lab_run(:sample("core-1"), minute, first, peak)
-}
-
 test "the drift may be as much as --max-drift, which is 0.03 keV by default" with scenarios {
   with_files(() => {
     write_file("jump.ore", file_of([
       lab_reference(0, 21),
       lab_reference(80, 18),
-      core(8, 63, [600, 4100, 4100, 600]),
-      core(9, 63, [600, 4101, 4100, 600]),
-      core(56, 63, [600, 4102, 4100, 600]),
-      core(73, 60, [600, 4103, 4100, 600]),
+      measurement("core-1", 8, counts_from(63, [600, 4100, 4100, 600])),
+      measurement("core-1", 9, counts_from(63, [600, 4101, 4100, 600])),
+      measurement("core-1", 56, counts_from(63, [600, 4102, 4100, 600])),
+      measurement("core-1", 73, counts_from(60, [600, 4103, 4100, 600])),
     ]))
 
     expect run_command("jump.ore -w Fe=6.2:6.6") == CommandResult {
@@ -382,9 +360,9 @@ test "a rejected reference doesn't hide a jump, even if it's the last in --max-a
   with_files(() => {
     write_file("shut.ore", file_of([
       lab_reference(0, 21),
-      lab_run(:reference([2.1, 6.4]), 46, 0, []),
+      lab_run(:reference([2.1, 6.4]), 46, on_background(0, [])),
       lab_reference(80, 18),
-      core(11, 63, [600, 4100, 4100, 600]),
+      measurement("core-1", 11, counts_from(63, [600, 4100, 4100, 600])),
     ]))
 
     expect run_command("shut.ore -w Fe=6.2:6.6") == CommandResult {
@@ -430,11 +408,11 @@ test "a jump that's so large that the next reference is rejected is caught too" 
     write_file("jumped.ore", file_of([
       lab_reference(0, 20),
       lab_reference(80, 16),
-      core(8, 63, [4392, 4608]),
-      core(9, 63, [4402, 4608]),
-      core(11, 63, [4412, 4608]),
-      core(35, 59, [4422, 4608]),
-      core(56, 59, [4432, 4608]),
+      measurement("core-1", 8, counts_from(63, [4392, 4608])),
+      measurement("core-1", 9, counts_from(63, [4402, 4608])),
+      measurement("core-1", 11, counts_from(63, [4412, 4608])),
+      measurement("core-1", 35, counts_from(59, [4422, 4608])),
+      measurement("core-1", 56, counts_from(59, [4432, 4608])),
     ]))
 
     expect run_command("jumped.ore -w Fe=6.2:6.6") == CommandResult {
@@ -486,21 +464,10 @@ test "a jump that's so large that the next reference is rejected is caught too" 
   })
 }
 
-// 256 channels, which are empty but for these pairs. Each has its first channel and its two counts.
-fn pairs(peaks: [(Int, u32, u32)]) -> List<u32> {
-  var counts = List.filled(256, u32(0))
-  for (first, lower, upper) in peaks {
-    counts[first] = lower
-    counts[first + 1] = upper
-  }
-
-  counts
-}
-
 // Its known lines belong in channels 63 and 171, and the ones after those.
 fn standard_on(detector: Name, peaks: [(Int, u32)]) -> Run {
-  counts = pairs(peaks.map(((first, height)) => (first, height, height)))
-  on_detector(detector, Run { ..lab_run(:reference([6.4, 17.2]), 0, 0, []), counts })
+  counts = wide_with_pairs(peaks.map(((first, height)) => (first, height, height)))
+  on_detector(detector, lab_run(:reference([6.4, 17.2]), 0, counts))
 }
 
 test "a reference is rejected if each of its peaks may be a K-beta line" with scenarios {
@@ -510,10 +477,10 @@ test "a reference is rejected if each of its peaks may be a K-beta line" with sc
       standard_on("XRF2", [(63, 10_000), (70, 1400), (171, 10_000), (192, 1400)]),
       standard_on("XRF3", [(56, 10_000), (63, 1400), (171, 10_000)]),
       standard_on("XRF4", [(56, 10_000), (63, 1400), (152, 2600), (171, 1400)]),
-      core(1, 56, [4392, 4608]),
-      on_detector("XRF2", lab_run(:sample("core-2"), 1, 63, [4402, 4608])),
-      on_detector("XRF3", lab_run(:sample("core-3"), 1, 63, [4412, 4608])),
-      on_detector("XRF4", lab_run(:sample("core-4"), 1, 63, [4422, 4608])),
+      measurement("core-1", 1, counts_from(56, [4392, 4608])),
+      on_detector("XRF2", measurement("core-2", 1, counts_from(63, [4402, 4608]))),
+      on_detector("XRF3", measurement("core-3", 1, counts_from(63, [4412, 4608]))),
+      on_detector("XRF4", measurement("core-4", 1, counts_from(63, [4422, 4608]))),
     ]))
 
     expect run_command("beta.ore -w Fe=6.2:6.6") == CommandResult {
@@ -546,18 +513,23 @@ test "a reference is rejected if each of its peaks may be a K-beta line" with sc
   })
 }
 
-fn wide_core(minute: Int, peaks: [(Int, u32, u32)]) -> Run {
-  Run { ..core(minute, 0, []), counts: pairs(peaks) }
-}
-
 // The scale moves by 0.1 keV at the higher known line, 0.25 at lead's and 0.55 at tin's.
 test "the drift is judged at every window and band, as well as at the known lines" with scenarios {
+  stretched = on_background(0, [(20, 10_000), (21, 10_000), (62, 10_000), (63, 10_000)])
   with_files(() => {
     write_file("tin.ore", file_of([
       lab_reference(0, 20),
-      lab_run(:reference([2.1, 6.4]), 80, 0, pairs([(20, 10_000, 10_000), (62, 10_000, 10_000)])),
-      wide_core(1, [(63, 4392, 4608), (125, 895, 1105), (252, 4392, 4608)]),
-      wide_core(8, [(63, 4402, 4608), (124, 895, 1115), (247, 4402, 4608)]),
+      lab_run(:reference([2.1, 6.4]), 80, stretched),
+      measurement("core-1", 1, wide_with_pairs([
+        (63, 4392, 4608),
+        (125, 895, 1105),
+        (252, 4392, 4608),
+      ])),
+      measurement("core-1", 8, wide_with_pairs([
+        (63, 4402, 4608),
+        (124, 895, 1115),
+        (247, 4402, 4608),
+      ])),
     ]))
 
     expect run_command("tin.ore -w Fe=6.2:6.6 -w Sn=25.1:25.5") == CommandResult {
@@ -631,8 +603,8 @@ test "coarse common channels don't spoil a rate" with scenarios {
   with_files(() => {
     write_file("coarse.ore", file_of([
       lab_reference(0, 20),
-      core(8, 62, [601, 4100, 4100, 600, 0, 0, 0, 0, 30, 20]),
-      core(11, 62, [603, 4102, 4100, 602, 0, 0, 0, 0, 10, 40]),
+      measurement("core-1", 8, counts_from(62, [601, 4100, 4100, 600, 0, 0, 0, 0, 30, 20])),
+      measurement("core-1", 11, counts_from(62, [603, 4102, 4100, 602, 0, 0, 0, 0, 10, 40])),
     ]))
 
     windows = "-w Fe=6.2:6.6 -w Core=6.25:6.55 -w End=7:7.2 -w Past=7:7.3"
@@ -663,11 +635,11 @@ test "copies with different start times are set aside, until one is excluded" wi
   with_files(() => {
     write_file("twice.ore", file_of([
       lab_reference(0, 20),
-      core(8, 63, [620, 380]),
-      core(56, 63, [620, 380]),
-      Run { ..core(11, 63, [620, 380]), live_ms: 20_000 },
-      lab_run(:sample("blank"), 22, 63, [620, 379]),
-      lab_run(:sample("blank"), 24, 63, [620, 379]),
+      measurement("core-1", 8, counts_from(63, [620, 380])),
+      measurement("core-1", 56, counts_from(63, [620, 380])),
+      measurement("core-1", 11, counts_from(63, [620, 380]), live_ms: 20_000),
+      measurement("blank", 22, counts_from(63, [620, 379])),
+      measurement("blank", 24, counts_from(63, [620, 379])),
     ]))
 
     expect run_command("twice.ore -w Fe=6.2:6.6") == CommandResult {
@@ -721,20 +693,13 @@ test "copies with different start times are set aside, until one is excluded" wi
   })
 }
 
-// A level background, with more counts in some channels.
-fn ore(sample: Name, minute: Int, level: u32, lines: [(Int, u32)], live_ms: u32 = 10_000) -> Run {
-  var counts = List.filled(72, level)
-  for (channel, extra) in lines { counts[channel] += extra }
-  Run { ..lab_run(:sample(sample), minute, 0, counts), live_ms }
-}
-
 fn flat_file() -> List<u8> {
   file_of([
     lab_reference(0, 20),
-    ore("blank", 1, 100, []),
-    ore("heavy", 8, 100, [(63, 256), (64, 256)]),
-    ore("light", 9, 20, [(63, 256), (64, 256)]),
-    ore("light", 11, 40, [(63, 512), (64, 512)], live_ms: 20_000),
+    measurement("blank", 1, on_background(100, [])),
+    measurement("heavy", 8, on_background(100, [(63, 256), (64, 256)])),
+    measurement("light", 9, on_background(20, [(63, 256), (64, 256)])),
+    measurement("light", 11, on_background(40, [(63, 512), (64, 512)]), live_ms: 20_000),
   ])
 }
 
@@ -779,8 +744,8 @@ test "two bands follow a sloping background, and one doesn't" with scenarios {
   with_files(() => {
     write_file("slope.ore", file_of([
       lab_reference(0, 20),
-      lab_run(:sample("bare"), 1, 0, slope),
-      Run { ..lab_run(:sample("ore"), 8, 0, with_lines), live_ms: 30_000 },
+      measurement("bare", 1, slope),
+      measurement("ore", 8, with_lines, live_ms: 30_000),
     ]))
 
     command = "slope.ore --background Fe=6.6:7.2 --step 1 --channels 10"
@@ -817,15 +782,13 @@ test "two bands follow a sloping background, and one doesn't" with scenarios {
   })
 }
 
-fn cut_short(run: Run) -> Run { Run { ..run, counts: run.counts[..68] } }
-
 fn short_file() -> List<u8> {
   file_of([
     lab_reference(0, 20),
-    ore("a", 1, 20, [(54, 512), (63, 256)]),
-    cut_short(ore("a", 8, 50, [(54, 1024), (63, 256)], live_ms: 20_000)),
-    ore("a", 22, 90, [(63, 256)]),
-    cut_short(ore("b", 9, 30, [(63, 256)])),
+    measurement("a", 1, on_background(20, [(54, 512), (63, 256)])),
+    measurement("a", 8, on_background(50, [(54, 1024), (63, 256)])[..68], live_ms: 20_000),
+    measurement("a", 22, on_background(90, [(63, 256)])),
+    measurement("b", 9, on_background(30, [(63, 256)])[..68]),
     lab_reference(72, 19),
   ])
 }
@@ -867,12 +830,12 @@ test "a net that's just at its limit isn't detected" with scenarios {
   with_files(() => {
     write_file("edge.ore", file_of([
       lab_reference(0, 20),
-      ore("a", 1, 0, [(63, 9)]),
-      ore("b", 8, 0, [(63, 10)]),
-      ore("c", 9, 0, [(59, 20), (63, 44)]),
-      ore("d", 11, 0, [(59, 20), (63, 45)]),
-      ore("e", 22, 0, [(59, 56), (63, 16)]),
-      ore("f", 24, 0, [(59, 56), (63, 22)]),
+      measurement("a", 1, on_background(0, [(63, 9)])),
+      measurement("b", 8, on_background(0, [(63, 10)])),
+      measurement("c", 9, on_background(0, [(59, 20), (63, 44)])),
+      measurement("d", 11, on_background(0, [(59, 20), (63, 45)])),
+      measurement("e", 22, on_background(0, [(59, 56), (63, 16)])),
+      measurement("f", 24, on_background(0, [(59, 56), (63, 22)])),
     ]))
 
     expect run_command("edge.ore -w Fe=6.2:6.6 -b Fe=5.8:6.2") == CommandResult {
@@ -949,15 +912,14 @@ test "other windows' lines are taken off, but overlaps can't be chained" with sc
   with_files(() => {
     write_file("chrome.ore", file_of([
       lab_reference(0, 20),
-      ore("chromite", 1, 10, chromium + [(58, 512), (59, 512)]),
-      ore("mixed", 8, 10, chromium + [(58, 768), (59, 768), (63, 2560), (64, 2560)]),
-      ore("odd", 9, 10, chromium + [(58, 256), (59, 256)]),
-      lab_run(
-        :sample("quartz"),
-        11,
-        0,
-        List.filled_by(72, n => u32(if n is 53 | 54 { 4 } else { 10 })),
+      measurement("chromite", 1, on_background(10, chromium + [(58, 512), (59, 512)])),
+      measurement(
+        "mixed",
+        8,
+        on_background(10, chromium + [(58, 768), (59, 768), (63, 2560), (64, 2560)]),
       ),
+      measurement("odd", 9, on_background(10, chromium + [(58, 256), (59, 256)])),
+      measurement("quartz", 11, List.filled_by(72, n => u32(if n is 53 | 54 { 4 } else { 10 }))),
     ]))
 
     command = "chrome.ore {windows} {bands} --overlap Mn=Cr:0.1 --overlap Mn=Fe:0.0125"
@@ -1069,9 +1031,14 @@ fn printed_csv(rows: Str) -> CommandResult {
 fn day_file() -> List<u8> {
   file_of([
     lab_reference(0, 20),
-    ore("core-18", 1, 10, [(44, 20), (63, 100), (64, 100)]),
-    ore("core-17", 8, 5, [(62, 35), (63, 115), (64, 115), (65, 35)]),
-    ore("core-17", 9, 5, [(62, 40), (63, 120), (64, 110), (65, 39)], live_ms: 20_000),
+    measurement("core-18", 1, on_background(10, [(44, 20), (63, 100), (64, 100)])),
+    measurement("core-17", 8, on_background(5, [(62, 35), (63, 115), (64, 115), (65, 35)])),
+    measurement(
+      "core-17",
+      9,
+      on_background(5, [(62, 40), (63, 120), (64, 110), (65, 39)]),
+      live_ms: 20_000,
+    ),
   ])
 }
 
@@ -1115,8 +1082,13 @@ test "--csv gives a net rate just for the windows that have bands" with scenario
   with_files(() => {
     write_file("chrome.ore", file_of([
       lab_reference(0, 20),
-      ore("chromite", 1, 10, [(53, 100), (54, 100), (58, 11), (59, 11)]),
-      ore("wad", 8, 10, [(53, 20), (54, 20), (58, 102), (59, 102)], live_ms: 20_000),
+      measurement("chromite", 1, on_background(10, [(53, 100), (54, 100), (58, 11), (59, 11)])),
+      measurement(
+        "wad",
+        8,
+        on_background(10, [(53, 20), (54, 20), (58, 102), (59, 102)]),
+        live_ms: 20_000,
+      ),
     ]))
 
     command = "chrome.ore -w Cr=5.2:5.6 -w All=1:7 -w Mn=5.7:6.1"
@@ -1133,15 +1105,13 @@ test "--csv gives a net rate just for the windows that have bands" with scenario
   })
 }
 
-fn with_67_channels(run: Run) -> Run { Run { ..run, counts: run.counts[..67] } }
-
 test "--csv leaves the five figures empty where a net rate isn't covered" with scenarios {
   with_files(() => {
     write_file("short.ore", file_of([
       lab_reference(0, 20),
-      ore("long", 1, 10, [(63, 100), (64, 100)]),
-      with_67_channels(ore("long", 8, 10, [(63, 110), (64, 110)], live_ms: 20_000)),
-      with_67_channels(ore("short", 9, 10, [(63, 50), (64, 50)])),
+      measurement("long", 1, on_background(10, [(63, 100), (64, 100)])),
+      measurement("long", 8, on_background(10, [(63, 110), (64, 110)])[..67], live_ms: 20_000),
+      measurement("short", 9, on_background(10, [(63, 50), (64, 50)])[..67]),
     ]))
 
     command = "short.ore --csv -w Fe=6.2:6.6 -b Fe=5.8:6 -b Fe=6.8:7"
@@ -1157,8 +1127,8 @@ test "--csv quotes names, and doesn't change the sums that are saved" with scena
   with_files(() => {
     write_file("names.ore", file_of([
       lab_reference(0, 20),
-      ore("hole 7, 12 m", 1, 10, [(63, 100), (64, 100)]),
-      ore(`pulp "B"`, 8, 10, [(63, 50), (64, 50)]),
+      measurement("hole 7, 12 m", 1, on_background(10, [(63, 100), (64, 100)])),
+      measurement(`pulp "B"`, 8, on_background(10, [(63, 50), (64, 50)])),
     ]))
 
     windows = "-w 'Fe, narrow=6.3:6.5' -w Fe=6.2:6.6 -w Fe=6:7"
@@ -1206,30 +1176,23 @@ test "--csv still says that a rate may be too low, which changes no exit code" w
   })
 }
 
-// A measurement with these counts in the two channels at iron's line.
-fn repeat(sample: Name, minute: Int, iron: [u32], live_ms: u32 = 10_000) -> Run {
-  Run { ..lab_run(:sample(sample), minute, 63, iron), live_ms }
-}
-
-fn with_40_channels(run: Run) -> Run { Run { ..run, counts: run.counts[..40] } }
-
 test "a rate is marked if its repeats disagree, with or without --csv" with scenarios {
   with_files(() => {
     write_file("repeats.ore", file_of([
       lab_reference(0, 20),
-      repeat("empty", 1, [4392, 4608]),
-      repeat("empty", 8, []),
-      repeat("edge", 9, [288, 512]),
-      repeat("edge", 11, [600, 600]),
-      repeat("over", 22, [600, 601]),
-      repeat("over", 24, [287, 512]),
-      repeat("timed", 25, [4402, 4608]),
-      repeat("timed", 32, [9010, 9010], live_ms: 20_000),
-      repeat("short", 33, [4412, 4608]),
-      with_40_channels(repeat("short", 35, [])),
-      repeat("worst", 46, [4422, 4608]),
-      repeat("worst", 48, [4432, 4608], live_ms: 50),
-      with_40_channels(repeat("worst", 49, [])),
+      measurement("empty", 1, counts_from(63, [4392, 4608])),
+      measurement("empty", 8, counts_from(63, [])),
+      measurement("edge", 9, counts_from(63, [288, 512])),
+      measurement("edge", 11, counts_from(63, [600, 600])),
+      measurement("over", 22, counts_from(63, [600, 601])),
+      measurement("over", 24, counts_from(63, [287, 512])),
+      measurement("timed", 25, counts_from(63, [4402, 4608])),
+      measurement("timed", 32, counts_from(63, [9010, 9010]), live_ms: 20_000),
+      measurement("short", 33, counts_from(63, [4412, 4608])),
+      measurement("short", 35, counts_from(63, [])[..40]),
+      measurement("worst", 46, counts_from(63, [4422, 4608])),
+      measurement("worst", 48, counts_from(63, [4432, 4608]), live_ms: 50),
+      measurement("worst", 49, counts_from(63, [])[..40]),
     ]))
 
     expect run_command("repeats.ore -w Fe=6.2:6.6 -w Ti=4.3:4.7") == CommandResult {
