@@ -12,8 +12,12 @@ import ./runs { Name, Run }
 // Two common channels, which match the second and third of a corrected measurement.
 const small_grid = "--start 0.12 --channels 2"
 
-fn with_files(scene: fn()) {
-  scenarios.run(main, autostart: false, () => {
+fn in_empty_folder(scene: fn()) { scenarios.run(main, autostart: false, scene) }
+
+// ref.ore has a reference at minute 0. a.ore and b.ore each have a measurement of sample A, at
+// minutes 10 and 20, whose four channels run from 0.1 to 0.18 keV once they're corrected.
+fn with_small_files(scene: fn()) {
+  in_empty_folder(() => {
     write_file("ref.ore", file_of([reference_at(0, offset: 0.1)]))
     write_file("a.ore", file_of([run_of(:sample("A"), 10, [1, 2, 3, 4])]))
     write_file("b.ore", file_of([run_of(:sample("A"), 20, [10, 20, 30, 40])]))
@@ -26,7 +30,7 @@ fn refusal(message: Str) -> CommandResult {
 }
 
 test "measurements from several files are summed, and a repeated file counts once" with scenarios {
-  with_files(() => {
+  with_small_files(() => {
     ran = run_command("a.ore b.ore ref.ore a.ore {small_grid} -w Fe=0.12:0.16 -o sums.csv")
     expect ran.exit_code == 0
     expect ran.stdout.ends_with("A       Fe      0.12-0.16      55      0.6875  0.0927\n")
@@ -42,7 +46,7 @@ test "measurements from several files are summed, and a repeated file counts onc
 }
 
 test "a measurement that's set aside gives no counts or live time, and exit code 1" with scenarios {
-  with_files(() => {
+  with_small_files(() => {
     ran = run_command("a.ore b.ore ref.ore {small_grid} --max-age 15m")
     expect ran.exit_code == 1
     expect ran.stdout.ends_with("A            1  40.000      1       5      4     10\n")
@@ -52,7 +56,7 @@ test "a measurement that's set aside gives no counts or live time, and exit code
 }
 
 test "a rate is marked if a measurement's channels stop short of its window" with scenarios {
-  with_files(() => {
+  with_small_files(() => {
     write_file("short.ore", file_of([run_of(:sample("A"), 30, [10, 20, 30])]))
     write_file("long.ore", file_of([run_of(:sample("A"), 40, [10, 20, 30, 40, 50])]))
     windows = "-w Fe=0.12:0.14 -w Ag=0.16:0.18 -w Sn=25:26"
@@ -80,7 +84,7 @@ fn reference_after(age: Duration) -> Run {
 
 test "a reference may be as far off in time as --max-age, which is 8h by default" with scenarios {
   (options, limit) = each(("", 8h), ("--max-age 1s", 1s), ("--max-age 9000h", 9000h))
-  with_files(() => {
+  with_small_files(() => {
     expect is_summed_using(reference_after(limit), options)
     expect not is_summed_using(reference_after(limit + 1ms), options)
   })
@@ -88,7 +92,7 @@ test "a reference may be as far off in time as --max-age, which is 8h by default
 
 test "a peak may drift by --max-shift, which is 0.25 keV by default" with scenarios {
   (options, limit) = each(("", Kev(0.25)), ("--max-shift 0.005", 0.005), ("--max-shift 2", 2))
-  with_files(() => {
+  with_small_files(() => {
     expect is_summed_using(reference_at(0, offset: limit - 0.001), options)
     expect not is_summed_using(reference_at(0, offset: limit + 0.001), options)
   })
@@ -107,7 +111,7 @@ test "the fit may miss a line by --max-residual, which is 0.02 keV by default" w
     ("--max-residual 0.6 --max-shift 1", 0.6),
   )
 
-  with_files(() => {
+  with_small_files(() => {
     expect is_summed_using(bent_reference(Kev.units(limit.units * 95 / 100)), options)
     expect not is_summed_using(bent_reference(Kev.units(limit.units * 105 / 100)), options)
   })
@@ -116,7 +120,7 @@ test "the fit may miss a line by --max-residual, which is 0.02 keV by default" w
 // The detector hasn't drifted, but titanium's strong line pushes the peak of its weak one aside.
 test "a reference isn't used if its only two peaks disturb each other" with scenarios {
   counts = fixtures.counts_with_heights([(4.511 / 0.02, 5000.0), (4.932 / 0.02, 650.0)])
-  with_files(() => {
+  with_small_files(() => {
     expect not is_summed_using(run_of(:reference([4.511, 4.932]), 0, counts))
   })
 }
@@ -129,7 +133,7 @@ fn saved_rows(options: Str) -> List<Text> {
 }
 
 test "the common channels are 2,048 of 0.02 keV from 0 by default" with scenarios {
-  with_files(() => {
+  with_small_files(() => {
     rows = saved_rows("")
     expect rows[..2] == ["below,,0,0", "0,0,0.02,0"]
     expect rows[2048..] == ["2047,40.94,40.96,0", "above,40.96,,0"]
@@ -137,7 +141,7 @@ test "the common channels are 2,048 of 0.02 keV from 0 by default" with scenario
 }
 
 test "the common channels may be finer or coarser than the detector's" with scenarios {
-  with_files(() => {
+  with_small_files(() => {
     expect saved_rows("--start 0.12 --step 0.005 --channels 2")
       == ["below,,0.12,10", "0,0.12,0.125,5", "1,0.125,0.13,5", "above,0.13,,80"]
     expect saved_rows("--start 0.12 --step 0.000000001 --channels 1")
@@ -148,7 +152,7 @@ test "the common channels may be finer or coarser than the detector's" with scen
 }
 
 test "one bad file stops the run, and nothing is saved" with scenarios {
-  with_files(() => {
+  with_small_files(() => {
     write_file("cut.ore", file_of([reference_at(0)])[..500])
     expect run_command("a.ore ref.ore cut.ore -o sums.csv")
       == refusal("cut.ore: its checksum is wrong, so it's damaged or incomplete")
@@ -159,7 +163,7 @@ test "one bad file stops the run, and nothing is saved" with scenarios {
 }
 
 test "bad options are refused" with scenarios {
-  with_files(() => {
+  with_small_files(() => {
     expect run_command("a.ore ref.ore -w U=40:41")
       == refusal("the window U=40:41 isn't inside the common channels, which cover 0 to 40.96 keV")
     expect run_command("a.ore ref.ore --start 1 -w Fe=6:7 -w C=0.2:1.2") == refusal(
@@ -174,20 +178,20 @@ test "bad options are refused" with scenarios {
 }
 
 test "an output that can't be saved gives exit code 3" with scenarios {
-  with_files(() => {
+  with_small_files(() => {
     expect run_command("a.ore ref.ore -o missing/sums.csv").exit_code == 3
   })
 }
 
 test "whatever fails, the saved spectra are the old ones or the new ones" with scenarios {
-  with_files(() => {
+  with_small_files(() => {
     write_file("sums.csv", "earlier results\n")
     check_all_or_nothing("a.ore ref.ore {small_grid} -o sums.csv")
   })
 }
 
 test "two runs that save to one file don't mix their spectra" with scenarios {
-  with_files(
+  with_small_files(
     () => check_concurrent(
       "a.ore ref.ore {small_grid} -o sums.csv",
       "b.ore ref.ore {small_grid} -o sums.csv",
@@ -196,7 +200,7 @@ test "two runs that save to one file don't mix their spectra" with scenarios {
 }
 
 test "a raw file is never overwritten, whether or not it's an input" with scenarios {
-  with_files(() => {
+  with_small_files(() => {
     for out in ["a.ore", "b.ore"] {
       before = scenarios.read_file_bytes(out)
       expect run_command("-o {out} a.ore ref.ore")
@@ -216,7 +220,7 @@ fn expect_kept(out: Str, contents: [u8], description: Str) {
 fn raw_file() -> List<u8> { file_of([run_of(:sample("A"), 30, [1, 2])]) }
 
 test "a damaged raw file is known by its name" with scenarios {
-  with_files(() => {
+  with_small_files(() => {
     for contents in [concat(["X", raw_file()[1..]]), concat(["OR"]), []] {
       for out in ["dam.ore", "DAM.ORE"] { expect_kept(out, contents, "an .ore file") }
     }
@@ -224,7 +228,7 @@ test "a damaged raw file is known by its name" with scenarios {
 }
 
 test "a raw file under another name is known by its contents, even if damaged" with scenarios {
-  with_files(() => {
+  with_small_files(() => {
     for contents in [raw_file(), raw_file()[..4]] {
       expect_kept("run.dat", contents, "an .ore file")
     }
@@ -240,7 +244,7 @@ test "a raw file under another name is known by its contents, even if damaged" w
 }
 
 test "an empty file, a text or an earlier result is replaced" with scenarios {
-  with_files(() => {
+  with_small_files(() => {
     expect run_command("a.ore ref.ore -o fresh.csv").exit_code == 0
     fresh = read_file("fresh.csv") else panic("it was saved")
     expect run_command("b.ore ref.ore -o earlier.csv").exit_code == 0
@@ -254,7 +258,7 @@ test "an empty file, a text or an earlier result is replaced" with scenarios {
 }
 
 test "an output that can't be looked at is left alone" with scenarios {
-  with_files(() => {
+  with_small_files(() => {
     write_file("run.dat", raw_file())
     scenarios.main_host().edit_disk(disk => { disk.denied = ["run.dat"] })
     expect run_command("a.ore ref.ore -o run.dat").exit_code == 3
@@ -263,7 +267,7 @@ test "an output that can't be looked at is left alone" with scenarios {
 }
 
 test "excluding a spoiled reference lets the next nearest serve" with scenarios {
-  with_files(() => {
+  with_small_files(() => {
     write_file("blank.ore", file_of([blank_reference_at(9)]))
     expect run_command("a.ore ref.ore blank.ore").exit_code == 1
     ran = run_command("a.ore ref.ore blank.ore -x X1@1970-01-01T00:09:00Z")
@@ -273,7 +277,7 @@ test "excluding a spoiled reference lets the next nearest serve" with scenarios 
 }
 
 test "an excluded measurement isn't summed, and a mistyped one is refused" with scenarios {
-  with_files(() => {
+  with_small_files(() => {
     exclude = "-x X1@1970-01-01T00:20:00Z"
     ran = run_command("a.ore b.ore ref.ore {small_grid} {exclude} {exclude}")
     expect ran.stdout.ends_with("A            1  40.000      1       5      4     10\n")
@@ -285,7 +289,7 @@ test "an excluded measurement isn't summed, and a mistyped one is refused" with 
 // The scale jumps at 11:00, so the measurement at 10:50 is nearer to a reference from after that.
 test "a measurement is set aside if the scale jumped between its references" with scenarios {
   iron = run_of(:sample("A"), 650, counts_of_lines([6.4]))
-  with_files(() => {
+  in_empty_folder(() => {
     write_file("jump.ore", file_of([reference_at(480), iron, reference_at(720, offset: 0.2)]))
     ran = run_command("jump.ore -w Fe=6.2:6.6")
     expect ran.exit_code == 1
@@ -296,7 +300,7 @@ test "a measurement is set aside if the scale jumped between its references" wit
 }
 
 test "the drift may be as much as --max-drift, which is 0.03 keV by default" with scenarios {
-  with_files(() => {
+  in_empty_folder(() => {
     write_file("jump.ore", file_of([
       lab_reference(0, 21),
       lab_reference(80, 18),
@@ -357,7 +361,7 @@ test "the drift may be as much as --max-drift, which is 0.03 keV by default" wit
 }
 
 test "a rejected reference doesn't hide a jump, even if it's the last in --max-age" with scenarios {
-  with_files(() => {
+  in_empty_folder(() => {
     write_file("shut.ore", file_of([
       lab_reference(0, 21),
       lab_run(:reference([2.1, 6.4]), 46, on_background(0, [])),
@@ -404,7 +408,7 @@ test "a rejected reference doesn't hide a jump, even if it's the last in --max-a
 }
 
 test "a jump that's so large that the next reference is rejected is caught too" with scenarios {
-  with_files(() => {
+  in_empty_folder(() => {
     write_file("jumped.ore", file_of([
       lab_reference(0, 20),
       lab_reference(80, 16),
@@ -471,7 +475,7 @@ fn standard_on(detector: Name, peaks: [(Int, u32)]) -> Run {
 }
 
 test "a reference is rejected if each of its peaks may be a K-beta line" with scenarios {
-  with_files(() => {
+  in_empty_folder(() => {
     write_file("beta.ore", file_of([
       standard_on("XRF1", [(56, 10_000), (63, 1400), (152, 10_000), (171, 1400)]),
       standard_on("XRF2", [(63, 10_000), (70, 1400), (171, 10_000), (192, 1400)]),
@@ -516,7 +520,7 @@ test "a reference is rejected if each of its peaks may be a K-beta line" with sc
 // The scale moves by 0.1 keV at the higher known line, 0.25 at lead's and 0.55 at tin's.
 test "the drift is judged at every window and band, as well as at the known lines" with scenarios {
   stretched = on_background(0, [(20, 10_000), (21, 10_000), (62, 10_000), (63, 10_000)])
-  with_files(() => {
+  in_empty_folder(() => {
     write_file("tin.ore", file_of([
       lab_reference(0, 20),
       lab_run(:reference([2.1, 6.4]), 80, stretched),
@@ -600,7 +604,7 @@ test "the drift is judged at every window and band, as well as at the known line
 }
 
 test "coarse common channels don't spoil a rate" with scenarios {
-  with_files(() => {
+  in_empty_folder(() => {
     write_file("coarse.ore", file_of([
       lab_reference(0, 20),
       measurement("core-1", 8, counts_from(62, [601, 4100, 4100, 600, 0, 0, 0, 0, 30, 20])),
@@ -632,7 +636,7 @@ test "coarse common channels don't spoil a rate" with scenarios {
 }
 
 test "copies with different start times are set aside, until one is excluded" with scenarios {
-  with_files(() => {
+  in_empty_folder(() => {
     write_file("twice.ore", file_of([
       lab_reference(0, 20),
       measurement("core-1", 8, counts_from(63, [620, 380])),
@@ -704,7 +708,7 @@ fn flat_file() -> List<u8> {
 }
 
 test "a net rate is the same in a light matrix and a heavy one" with scenarios {
-  with_files(() => {
+  in_empty_folder(() => {
     write_file("flat.ore", flat_file())
     expect run_command("flat.ore -w Fe=6.2:6.6 -b Fe=5.8:6 -b Fe=6.8:7") == CommandResult {
       stdout: """
@@ -741,7 +745,7 @@ test "two bands follow a sloping background, and one doesn't" with scenarios {
   slope = List.filled_by(72, channel => u32(120 - channel))
   var with_lines = copy slope
   for (channel, extra) in [(45, 256), (63, 512), (64, 256)] { with_lines[channel] += u32(extra) }
-  with_files(() => {
+  in_empty_folder(() => {
     write_file("slope.ore", file_of([
       lab_reference(0, 20),
       measurement("bare", 1, slope),
@@ -794,7 +798,7 @@ fn short_file() -> List<u8> {
 }
 
 test "a net rate leaves out a measurement that misses a band" with scenarios {
-  with_files(() => {
+  in_empty_folder(() => {
     write_file("short.ore", short_file())
     expect run_command("short.ore -w Fe=6.2:6.6 -b Fe=5.8:6 -b Fe=6.8:7") == CommandResult {
       exit_code: 1,
@@ -827,7 +831,7 @@ test "a net rate leaves out a measurement that misses a band" with scenarios {
 }
 
 test "a net that's just at its limit isn't detected" with scenarios {
-  with_files(() => {
+  in_empty_folder(() => {
     write_file("edge.ore", file_of([
       lab_reference(0, 20),
       measurement("a", 1, on_background(0, [(63, 9)])),
@@ -881,7 +885,7 @@ test "a net that's just at its limit isn't detected" with scenarios {
 }
 
 test "bad bands are refused, and nothing is saved" with scenarios {
-  with_files(() => {
+  in_empty_folder(() => {
     write_file("flat.ore", flat_file())
     command = "flat.ore -o sums.csv -w Fe=6.2:6.6"
     expect run_command("{command} -b Fe=5:5.2 -b Fe=5.8:6")
@@ -896,7 +900,7 @@ test "bad bands are refused, and nothing is saved" with scenarios {
 }
 
 test "the net rates' table has its header even if no sample has a sum" with scenarios {
-  with_files(() => {
+  with_small_files(() => {
     ran = run_command("a.ore -w Fe=6:7 -b Fe=5:6")
     expect ran.exit_code == 1
     expect ran.stdout.ends_with(
@@ -909,7 +913,7 @@ test "other windows' lines are taken off, but overlaps can't be chained" with sc
   chromium: List<(Int, u32)> = [(53, 5120), (54, 5120)]
   windows = "-w Cr=5.2:5.6 -w Mn=5.7:6.1 -w Fe=6.2:6.6"
   bands = "-b Cr=4.8:5 -b Mn=4.8:5 -b Mn=6.8:7 -b Fe=6.8:7"
-  with_files(() => {
+  in_empty_folder(() => {
     write_file("chrome.ore", file_of([
       lab_reference(0, 20),
       measurement("chromite", 1, on_background(10, chromium + [(58, 512), (59, 512)])),
@@ -979,7 +983,7 @@ test "other windows' lines are taken off, but overlaps can't be chained" with sc
 }
 
 test "a net rate leaves out a measurement that misses another window's band" with scenarios {
-  with_files(() => {
+  in_empty_folder(() => {
     write_file("short.ore", short_file())
     command = "short.ore -w Cr=5.2:5.6 -w Fe=6.2:6.6 -w V=4.8:5.1"
       + " -b Cr=4:4.4 -b Fe=6.6:7 -b V=4:4.4 --overlap Cr=Fe:0.5"
@@ -1043,7 +1047,7 @@ fn day_file() -> List<u8> {
 }
 
 test "--csv prints the rates in place of the report" with scenarios {
-  with_files(() => {
+  in_empty_folder(() => {
     write_file("day.ore", day_file())
     expect run_command("day.ore --csv -w Fe=6.20:6.6 -w Ti=4.3:4.7") == printed_csv("""
       core-17,Fe,6.2,6.6,2,30.000,649,21.6333,0.8492,,,,,,,,
@@ -1079,7 +1083,7 @@ test "--csv prints the rates in place of the report" with scenarios {
 }
 
 test "--csv gives a net rate just for the windows that have bands" with scenarios {
-  with_files(() => {
+  in_empty_folder(() => {
     write_file("chrome.ore", file_of([
       lab_reference(0, 20),
       measurement("chromite", 1, on_background(10, [(53, 100), (54, 100), (58, 11), (59, 11)])),
@@ -1106,7 +1110,7 @@ test "--csv gives a net rate just for the windows that have bands" with scenario
 }
 
 test "--csv leaves the five figures empty where a net rate isn't covered" with scenarios {
-  with_files(() => {
+  in_empty_folder(() => {
     write_file("short.ore", file_of([
       lab_reference(0, 20),
       measurement("long", 1, on_background(10, [(63, 100), (64, 100)])),
@@ -1124,7 +1128,7 @@ test "--csv leaves the five figures empty where a net rate isn't covered" with s
 }
 
 test "--csv quotes names, and doesn't change the sums that are saved" with scenarios {
-  with_files(() => {
+  in_empty_folder(() => {
     write_file("names.ore", file_of([
       lab_reference(0, 20),
       measurement("hole 7, 12 m", 1, on_background(10, [(63, 100), (64, 100)])),
@@ -1148,7 +1152,7 @@ test "--csv quotes names, and doesn't change the sums that are saved" with scena
 }
 
 test "--csv needs a window, and nothing is saved without one" with scenarios {
-  with_files(() => {
+  in_empty_folder(() => {
     write_file("day.ore", day_file())
     expect run_command("day.ore --csv -o sums.csv") == refusal("--csv needs at least one --window")
     expect read_file("sums.csv") is none
@@ -1156,7 +1160,7 @@ test "--csv needs a window, and nothing is saved without one" with scenarios {
 }
 
 test "--csv still says why a measurement is set aside, even if none is left" with scenarios {
-  with_files(() => {
+  with_small_files(() => {
     expect run_command("a.ore --csv -w Fe=6:7") == CommandResult {
       ..printed_csv(""),
       exit_code: 1,
@@ -1167,7 +1171,7 @@ test "--csv still says why a measurement is set aside, even if none is left" wit
 }
 
 test "--csv still says that a rate may be too low, which changes no exit code" with scenarios {
-  with_files(() => {
+  with_small_files(() => {
     expect run_command("a.ore ref.ore --csv -w Sn=25:26") == CommandResult {
       ..printed_csv("A,Sn,25,26,1,40.000,0,0.0000,0.0000,,,,,,,,\n"),
       stderr: "orespec: A: the rate in Sn=25:26 may be too low: "
@@ -1177,7 +1181,7 @@ test "--csv still says that a rate may be too low, which changes no exit code" w
 }
 
 test "a rate is marked if its repeats disagree, with or without --csv" with scenarios {
-  with_files(() => {
+  in_empty_folder(() => {
     write_file("repeats.ore", file_of([
       lab_reference(0, 20),
       measurement("empty", 1, counts_from(63, [4392, 4608])),
