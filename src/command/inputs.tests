@@ -1,0 +1,98 @@
+// Files that are damaged, and runs that are copied or excluded.
+import server/scenarios { CommandResult, read_file, run_command, write_file }
+import ../fixtures { blank_reference_at, file_of, reference_at }
+import ../lab { counts_from, lab_reference, measurement }
+import ../main { in_empty_folder, refusal, small_grid, with_small_files }
+
+test "one bad file stops the run, and nothing is saved" with scenarios {
+  with_small_files(() => {
+    write_file("cut.ore", file_of([reference_at(0)])[..500])
+    expect run_command("a.ore ref.ore cut.ore -o sums.csv")
+      == refusal("cut.ore: its checksum is wrong, so it's damaged or incomplete")
+    expect run_command("a.ore x.ore -o sums.csv") == refusal("x.ore: no such file or folder")
+    expect run_command("ref.ore -o sums.csv") == refusal("there are no measurements to combine")
+    expect read_file("sums.csv") is none
+  })
+}
+
+test "copies with different start times are set aside, until one is excluded" with scenarios {
+  in_empty_folder(() => {
+    write_file("twice.ore", file_of([
+      lab_reference(0, 20),
+      measurement("core-1", 8, counts_from(63, [620, 380])),
+      measurement("core-1", 56, counts_from(63, [620, 380])),
+      measurement("core-1", 11, counts_from(63, [620, 380]), live_ms: 20_000),
+      measurement("blank", 22, counts_from(63, [620, 379])),
+      measurement("blank", 24, counts_from(63, [620, 379])),
+    ]))
+
+    expect run_command("twice.ore -w Fe=6.2:6.6") == CommandResult {
+      exit_code: 1,
+      stdout: """
+        Reference                  Verdict
+        XRF1@2021-02-01T06:00:00Z  accepted: offset 0.0 eV, gain 100.0000 eV
+
+        Sample  Measurement                Outcome
+        blank   XRF1@2021-02-01T06:22:00Z  summed using XRF1@2021-02-01T06:00:00Z
+        blank   XRF1@2021-02-01T06:24:00Z  summed using XRF1@2021-02-01T06:00:00Z
+        core-1  XRF1@2021-02-01T06:08:00Z  set aside: it has the same counts as XRF1@2021-02-01T06:56:00Z
+        core-1  XRF1@2021-02-01T06:11:00Z  summed using XRF1@2021-02-01T06:00:00Z
+        core-1  XRF1@2021-02-01T06:56:00Z  set aside: it has the same counts as XRF1@2021-02-01T06:08:00Z
+
+        Sample  Summed  Live s  Below  Inside  Above  Total
+        blank        2  20.000      0    1998      0   1998
+        core-1       1  20.000      0    1000      0   1000
+
+        Sample  Window  keV      Counts  Per live s     +/-
+        blank   Fe      6.2-6.6    1998     99.9000  2.2349
+        core-1  Fe      6.2-6.6    1000     50.0000  1.5811
+
+        """,
+    }
+
+    expect run_command("twice.ore -x XRF1@2021-02-01T06:56:00Z -w Fe=6.2:6.6") == CommandResult {
+      stdout: """
+        Excluded
+        XRF1@2021-02-01T06:56:00Z
+
+        Reference                  Verdict
+        XRF1@2021-02-01T06:00:00Z  accepted: offset 0.0 eV, gain 100.0000 eV
+
+        Sample  Measurement                Outcome
+        blank   XRF1@2021-02-01T06:22:00Z  summed using XRF1@2021-02-01T06:00:00Z
+        blank   XRF1@2021-02-01T06:24:00Z  summed using XRF1@2021-02-01T06:00:00Z
+        core-1  XRF1@2021-02-01T06:08:00Z  summed using XRF1@2021-02-01T06:00:00Z
+        core-1  XRF1@2021-02-01T06:11:00Z  summed using XRF1@2021-02-01T06:00:00Z
+
+        Sample  Summed  Live s  Below  Inside  Above  Total
+        blank        2  20.000      0    1998      0   1998
+        core-1       2  30.000      0    2000      0   2000
+
+        Sample  Window  keV      Counts  Per live s     +/-
+        blank   Fe      6.2-6.6    1998     99.9000  2.2349
+        core-1  Fe      6.2-6.6    2000     66.6667  1.4907  repeats disagree: lowest XRF1@2021-02-01T06:11:00Z, highest XRF1@2021-02-01T06:08:00Z
+
+        """,
+    }
+  })
+}
+
+test "excluding a spoiled reference lets the next nearest serve" with scenarios {
+  with_small_files(() => {
+    write_file("blank.ore", file_of([blank_reference_at(9)]))
+    expect run_command("a.ore ref.ore blank.ore").exit_code == 1
+    ran = run_command("a.ore ref.ore blank.ore -x X1@1970-01-01T00:09:00Z")
+    without_it = run_command("a.ore ref.ore").stdout
+    expect ran == CommandResult { stdout: "Excluded\nX1@1970-01-01T00:09:00Z\n\n{without_it}" }
+  })
+}
+
+test "an excluded measurement isn't summed, and a mistyped one is refused" with scenarios {
+  with_small_files(() => {
+    exclude = "-x X1@1970-01-01T00:20:00Z"
+    ran = run_command("a.ore b.ore ref.ore {small_grid} {exclude} {exclude}")
+    expect ran.stdout.ends_with("A            1  40.000      1       5      4     10\n")
+    expect run_command("a.ore ref.ore {exclude}")
+      == refusal("X1@1970-01-01T00:20:00Z can't be excluded, since no file holds it")
+  })
+}
