@@ -1,8 +1,8 @@
 // Which references are accepted, and how far off in time one may be.
 import server/scenarios { CommandResult, run_command, write_file }
-import ../energy { Kev }
+import ../energy { Energy, Kev }
 import ../fixtures { counts_of_lines, file_of, id_at, on_detector, reference_at, run_of }
-import ../lab { counts_from, lab_run, measurement, wide_with_pairs }
+import ../lab { counts_from, lab_reference, lab_run, measurement, wide_with_pairs }
 import ../main { in_empty_folder, with_small_files }
 import ../runs { Name, Run, RunId }
 
@@ -105,6 +105,76 @@ test "a reference is rejected if each of its peaks may be a K-beta line" with sc
         core-2  Fe      6.2-6.6    9010    901.0000  9.4921
         core-3  Fe      6.2-6.6    9020    902.0000  9.4974
         core-4  Fe      6.2-6.6    9030    903.0000  9.5026
+
+        """,
+    }
+  })
+}
+
+// It has 120 channels, and each peak is in one of these and the next.
+fn reference_with(minute: Int, lines: [Energy], peaks: [Int], height: u32 = 10_000) -> Run {
+  counts = wide_with_pairs(peaks.map(first => (first, height, height)))
+  lab_run(:reference(lines), minute, counts[..120])
+}
+
+test "each bad reference has its reason, and --exclude and --max-residual can help" with scenarios {
+  in_empty_folder(() => {
+    write_file("refs.ore", file_of([
+      lab_reference(0, 20),
+      measurement("core-1", 1, counts_from(63, [4392, 4608])),
+      lab_reference(8, 20),
+      lab_reference(8, 19),
+      reference_with(9, [2.1], [20]),
+      reference_with(22, [2.1, 6.4], [18, 22, 63]),
+      reference_with(35, [2.1, 6.4], [22, 61]),
+      reference_with(46, [2.1, 6.4, 9], [20, 64, 89]),
+      reference_with(59, [8.9, 9.5], [88, 94], height: 40),
+    ]))
+
+    expect run_command("refs.ore -w Fe=6.2:6.6") == CommandResult {
+      exit_code: 1,
+      stdout: """
+        Reference                  Verdict
+        XRF1@2021-02-01T06:00:00Z  accepted: offset 0.0 eV, gain 100.0000 eV
+        XRF1@2021-02-01T06:08:00Z  rejected: its copies differ
+        XRF1@2021-02-01T06:09:00Z  rejected: fewer than two known lines
+        XRF1@2021-02-01T06:22:00Z  rejected: peaks and lines don't pair off near 2.1 keV
+        XRF1@2021-02-01T06:35:00Z  rejected: the fitted scale is too far from the calibration
+        XRF1@2021-02-01T06:46:00Z  rejected: the fitted scale misses the line at 6.4 keV
+        XRF1@2021-02-01T06:59:00Z  rejected: its peaks are too faint or too close together to give the gain
+
+        Sample  Measurement                Outcome
+        core-1  XRF1@2021-02-01T06:01:00Z  set aside: reference XRF1@2021-02-01T06:08:00Z on its other side was rejected
+
+        Sample  Summed  Live s  Below  Inside  Above  Total
+
+        Sample  Window  keV  Counts  Per live s  +/-
+
+        """,
+    }
+
+    command = "refs.ore -x XRF1@2021-02-01T06:08:00Z --max-residual 0.07 -w Fe=6.2:6.6"
+    expect run_command(command) == CommandResult {
+      stdout: """
+        Excluded
+        XRF1@2021-02-01T06:08:00Z
+
+        Reference                  Verdict
+        XRF1@2021-02-01T06:00:00Z  accepted: offset 0.0 eV, gain 100.0000 eV
+        XRF1@2021-02-01T06:09:00Z  rejected: fewer than two known lines
+        XRF1@2021-02-01T06:22:00Z  rejected: peaks and lines don't pair off near 2.1 keV
+        XRF1@2021-02-01T06:35:00Z  rejected: the fitted scale is too far from the calibration
+        XRF1@2021-02-01T06:46:00Z  accepted: offset -18.1 eV, gain 99.7405 eV
+        XRF1@2021-02-01T06:59:00Z  rejected: its peaks are too faint or too close together to give the gain
+
+        Sample  Measurement                Outcome
+        core-1  XRF1@2021-02-01T06:01:00Z  summed using XRF1@2021-02-01T06:00:00Z
+
+        Sample  Summed  Live s  Below  Inside  Above  Total
+        core-1       1  10.000      0    9000      0   9000
+
+        Sample  Window  keV      Counts  Per live s     +/-
+        core-1  Fe      6.2-6.6    9000    900.0000  9.4868
 
         """,
     }
