@@ -251,10 +251,7 @@ fn rate_warnings(sample: Str, window: Window, sum: Sum) -> List<Text> {
   // A rate has one warning if its window wasn't covered for all of its live time, and one if its
   // repeats disagree.
   claim {
-    is_covered = every _, member in sum.members {
-      member.span.low <= window.low and window.high <= member.span.high
-    }
-
+    is_covered = every _, member in sum.members { member.reaches(window.low, window.high) }
     result.size
       == (if is_covered { 0 } else { 1 }) + if repeats.disagree(window, sum) { 1 } else { 0 }
   }

@@ -68,17 +68,8 @@ pub fn rate_in(window: Window, sum: Sum) -> Rate {
 // How many of a sum's measurements had no channels for some of this window's energies. Their live
 // time is in the rate all the same, so it may be too low.
 pub fn count_falling_short(window: Window, sum: Sum) -> Int {
-  // It's 0 only if the window's energies were being counted for all of the rate's live time.
-  claim if result == 0 {
-    every _, member in sum.members {
-      member.span.low <= window.low and window.high <= member.span.high
-    }
-  }
-
   // It counts just the measurements that miss part of the window, whatever the common channels are.
-  claim result == sum.members.values().count(member => {
-    window.low < member.span.low or member.span.high < window.high
-  })
+  claim result == sum.members.values().count(member => not member.reaches(window.low, window.high))
 
   sum.members.count((_, member) => not member.span.covers(window.span()))
 }

@@ -4,18 +4,14 @@ import ./runs { RunId }
 import ./spectrum { Count }
 import ./sums { Member, Sum }
 
-spec fn covers(member: Member, window: Window) -> Bool {
-  member.span.low <= window.low and window.high <= member.span.high
-}
-
 // These two are 0 for a measurement that doesn't cover the window.
 spec fn counts_in(window: Window, member: Member) -> Int {
-  if not covers(member, window) { return 0 }
+  if not member.reaches(window.low, window.high) { return 0 }
   member.spectrum.nearest_below(window.high) - member.spectrum.nearest_below(window.low)
 }
 
 spec fn live_ms_in(window: Window, member: Member) -> Int {
-  if covers(member, window) { member.live_ms } else { 0 }
+  if member.reaches(window.low, window.high) { member.live_ms } else { 0 }
 }
 
 // Whether one of the measurements that cover the window differs from its share of their counts by
@@ -26,7 +22,7 @@ pub spec fn disagree(window: Window, sum: Sum) -> Bool {
   total = sum.members.values().sum(member => counts_in(window, member))
   live_ms = sum.members.values().sum(member => live_ms_in(window, member))
   any _, member in sum.members {
-    covers(member, window)
+    member.reaches(window.low, window.high)
       and 10 * (counts_in(window, member) * live_ms - total * member.live_ms).abs()
         > total * member.live_ms + 1000 * live_ms
   }
@@ -60,7 +56,7 @@ fn has_a_stray(window: Window, sum: Sum) -> Bool {
   }
 
   prove every _, member in sum.members {
-    if covers(member, window) {
+    if member.reaches(window.low, window.high) {
       member.in_windows.get(span) is some(count) and count == counts_in(window, member)
     }
   }

@@ -1,5 +1,5 @@
 // One sample's summed spectrum. Counts and live time can only enter it together.
-import ./energy { Grid, Scale, Span }
+import ./energy { Grid, Kev, Scale, Span }
 import ./runs { Run, RunId }
 import ./spectrum { Binned, Count, Spectrum }
 
@@ -21,13 +21,18 @@ pub spec fn Member.is_made_from(self, run: Run, scale: Scale) -> Bool {
     and @spectrum.counts == run.counts.map(count => Count(count))
 }
 
-// Whether the measurement had channels for every energy in these spans.
-pub spec fn Member.reaches(self, spans: [Span]) -> Bool {
-  every span in spans { @span.low <= span.low and span.high <= @span.high }
+// Whether the measurement had channels for every energy from `low` to `high`. Claims say this in
+// place of `Span.covers`, so that they check it.
+pub spec fn Member.reaches(self, low: Kev, high: Kev) -> Bool {
+  @span.low <= low and high <= @span.high
+}
+
+pub spec fn Member.reaches_all(self, spans: [Span]) -> Bool {
+  every span in spans { @reaches(span.low, span.high) }
 }
 
 fn Member.covers_all(self, spans: [Span]) -> Bool {
-  claim result == @reaches(spans)
+  claim result == @reaches_all(spans)
 
   spans.all(span => @span.covers(span))
 }
@@ -106,16 +111,16 @@ pub type Sum {
   }
 
   claim every spans, tally in @tallies {
-    tally.used == @members.values().count(member => member.reaches(spans))
+    tally.used == @members.values().count(member => member.reaches_all(spans))
       and tally.live_ms == @members.values().sum(member => {
-        if member.reaches(spans) { member.live_ms } else { 0 }
+        if member.reaches_all(spans) { member.live_ms } else { 0 }
       })
   }
 
   claim every spans, tally in @tallies {
     every span, count in tally.counts {
       count == @members.values().sum(member => {
-        if member.reaches(spans) {
+        if member.reaches_all(spans) {
           member.spectrum.nearest_below(span.high) - member.spectrum.nearest_below(span.low)
         } else {
           0
@@ -173,7 +178,7 @@ pub fn Sum.add(edit self, run: Run, scale: Scale) {
   for spans, edit tally in @tallies {
     invariant every key, now in @tallies {
       (old @tallies).get(key) is some(was)
-        and if _rest.has(key) or not member.reaches(key) {
+        and if _rest.has(key) or not member.reaches_all(key) {
           identical(now, was)
         } else {
           now.is_after(was, corrected, member.live_ms)
