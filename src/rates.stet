@@ -39,9 +39,8 @@ pub fn rate_in(window: Window, sum: Sum) -> Rate {
   claim result.counts <= sum.total
 
   // Its counts come from each measurement's own channels, so the common ones can't change them.
-  claim result.counts == sum.members.values().sum(member => {
-    member.spectrum.nearest_below(window.high) - member.spectrum.nearest_below(window.low)
-  })
+  claim result.counts
+    == sum.members.values().sum(member => member.spectrum.nearest_between(window.low, window.high))
 
   // A window of whole channels has just what the chemist gets by adding up those channels.
   claim every first in 0..sum.grid.channels {

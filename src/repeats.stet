@@ -7,7 +7,7 @@ import ./sums { Member, Sum }
 // These two are 0 for a measurement that doesn't cover the window.
 spec fn counts_in(window: Window, member: Member) -> Int {
   if not member.reaches(window.low, window.high) { return 0 }
-  member.spectrum.nearest_below(window.high) - member.spectrum.nearest_below(window.low)
+  member.spectrum.nearest_between(window.low, window.high)
 }
 
 spec fn live_ms_in(window: Window, member: Member) -> Int {

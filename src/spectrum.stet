@@ -66,6 +66,12 @@ pub spec fn Spectrum.nearest_below(self, energy: Kev) -> Int {
   nearest_count_below(@scale, @counts, energy)
 }
 
+// The whole counts from `low` up to `high`. Claims say this in place of `counts_between`, so that
+// they check it.
+pub spec fn Spectrum.nearest_between(self, low: Kev, high: Kev) -> Int {
+  @nearest_below(high) - @nearest_below(low)
+}
+
 pub proof fn no_channel_is_split_at_an_edge(scale: Scale, counts: [Count], channel: Int) {
   require 0 <= channel <= counts.size <= max_channels
   claim nearest_count_below(scale, counts, scale.edge(channel)) == counts[..channel].sum()
@@ -76,7 +82,7 @@ pub proof fn no_channel_is_split_at_an_edge(scale: Scale, counts: [Count], chann
 // The whole counts that belong in one of a grid's channels.
 pub spec fn Spectrum.in_channel(self, grid: Grid, channel: Int) -> Int {
   if channel < 0 or channel >= grid.channels { return 0 }
-  @nearest_below(grid.scale.edge(channel + 1)) - @nearest_below(grid.scale.edge(channel))
+  @nearest_between(grid.scale.edge(channel), grid.scale.edge(channel + 1))
 }
 
 // Takes each channel's counts to be spread evenly across it, and rounds to the nearest count.
@@ -100,7 +106,7 @@ pub fn Spectrum.counts_below(self, energy: Kev) -> Count {
 
 pub fn Spectrum.counts_between(self, low: Kev, high: Kev) -> Count {
   require low <= high
-  claim result == @nearest_below(high) - @nearest_below(low)
+  claim result == @nearest_between(low, high)
 
   @counts_below(high) - @counts_below(low)
 }

@@ -49,7 +49,7 @@ spec fn Tally.is_after(self, earlier: Tally, corrected: Spectrum, live_ms: u32) 
     and (every span: Span { @counts.has(span) == earlier.counts.has(span) })
     and every span, count in @counts {
       earlier.counts.get(span) is some(had)
-        and count == had + corrected.nearest_below(span.high) - corrected.nearest_below(span.low)
+        and count == had + corrected.nearest_between(span.low, span.high)
     }
 }
 
@@ -92,16 +92,14 @@ pub type Sum {
 
   claim every _, count in @in_windows { count <= @total }
   claim every window, count in @in_windows {
-    count == @members.values().sum(member => {
-      member.spectrum.nearest_below(window.high) - member.spectrum.nearest_below(window.low)
-    })
+    count
+      == @members.values().sum(member => member.spectrum.nearest_between(window.low, window.high))
   }
 
   claim every _, member in @members {
     every window, _ in @in_windows {
       member.in_windows.get(window) is some(count)
-        and count
-          == member.spectrum.nearest_below(window.high) - member.spectrum.nearest_below(window.low)
+        and count == member.spectrum.nearest_between(window.low, window.high)
     }
   }
 
@@ -121,7 +119,7 @@ pub type Sum {
     every span, count in tally.counts {
       count == @members.values().sum(member => {
         if member.reaches_all(spans) {
-          member.spectrum.nearest_below(span.high) - member.spectrum.nearest_below(span.low)
+          member.spectrum.nearest_between(span.low, span.high)
         } else {
           0
         }
@@ -139,7 +137,7 @@ pub fn Sum.new(grid: Grid, windows: [Span] = [], tallied: [List<Span>] = []) -> 
 fn counts_by_window(corrected: Spectrum, windows: [Span]) -> Map<Span, Count> {
   claim every window in windows {
     result.get(window) is some(count)
-      and count == corrected.nearest_below(window.high) - corrected.nearest_below(window.low)
+      and count == corrected.nearest_between(window.low, window.high)
       and count <= corrected.counts.sum()
   }
 
@@ -196,8 +194,7 @@ pub fn Sum.add(edit self, run: Run, scale: Scale) {
 pub proof fn channels_add_up(sum: Sum, first: Int, end: Int) {
   require 0 <= first <= end <= sum.grid.channels
   claim sum.binned.channels[first..end].sum() == sum.members.values().sum(member => {
-    member.spectrum.nearest_below(sum.grid.scale.edge(end))
-      - member.spectrum.nearest_below(sum.grid.scale.edge(first))
+    member.spectrum.nearest_between(sum.grid.scale.edge(first), sum.grid.scale.edge(end))
   })
 
   if first < end { channels_add_up(sum, first, end - 1) }
