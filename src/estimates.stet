@@ -62,7 +62,7 @@ pub fn Estimate.minus(self, other: Estimate) -> Estimate {
 
 fn squared(number: Integer) -> Integer { number.mul(number) }
 
-pub table Verdict    | description: Str {
+pub table NetVerdict | description: Str {
   detected           | "detected"
   not_detected       | "not detected"
   too_much_taken_off | "too much taken off"
@@ -78,7 +78,7 @@ spec fn Estimate.limit_is_below(self, amount: Int) -> Bool {
 }
 
 // Judges a net. A size x is above the limit just if x(x - 9) > 9V, which needs no square root.
-pub fn Estimate.verdict(self) -> Verdict {
+pub fn Estimate.verdict(self) -> NetVerdict {
   claim (result == :detected) == @limit_is_below(@amount.value())
   claim (result == :too_much_taken_off) == @limit_is_below(-@amount.value())
 

@@ -1,8 +1,9 @@
 // Finds the peaks in a spectrum with a top-hat filter.
 //
-// Three windows lie side by side, each as wide as a peak. Twice the middle one less the outer two
-// is zero on a flat or evenly sloping background, and positive on a peak. A stretch of positions
-// where it's positive is a lobe, and a lobe's center of mass is the peak's position.
+// The top hat is three strips of channels side by side, each as wide as a peak. Twice the middle
+// one less the outer two is zero on a flat or evenly sloping background, and positive on a peak. A
+// stretch of positions where it's positive is a lobe, and a lobe's center of mass is the peak's
+// position.
 import ./runs { RawCounts }
 
 // How many standard deviations of counting noise a peak must rise above both of its sides.
@@ -13,24 +14,24 @@ const min_significance = 8
 // other.
 pub data Peak { position: F64, uncertainty: F64, height: F64 }
 
-// The three windows' counts when the middle one is centered on `position`.
-data Windows { position: F64, left: Int, middle: Int, right: Int }
+// The three strips' counts when the middle one is centered on `position`.
+data TopHat { position: F64, left: Int, middle: Int, right: Int }
 
-fn Windows.response(self) -> Int { 2 * @middle - @left - @right }
+fn TopHat.response(self) -> Int { 2 * @middle - @left - @right }
 
 // This compares with the higher side, so that a step in the background isn't taken for a peak.
-fn Windows.is_significant(self) -> Bool {
+fn TopHat.is_significant(self) -> Bool {
   side = max(@left, @right)
   F64(@middle - side) > F64(min_significance) * F64(@middle + side).sqrt()
 }
 
-fn slide_windows(counts: RawCounts, width: Int) -> List<Windows> {
+fn slide_top_hat(counts: RawCounts, width: Int) -> List<TopHat> {
   var running: List<Int> = [0]
   for channel, count in counts { running.push(running[channel] + count) }
 
-  var slid = List<Windows>()
+  var slid = List<TopHat>()
   for start in width..=counts.size - 2 * width {
-    slid.push(Windows {
+    slid.push(TopHat {
       position: F64(start) + F64(width) / 2.0,
       left: running[start] - running[start - width],
       middle: running[start + width] - running[start],
@@ -41,7 +42,7 @@ fn slide_windows(counts: RawCounts, width: Int) -> List<Windows> {
   slid
 }
 
-fn center_of(lobe: [Windows]) -> F64 {
+fn center_of(lobe: [TopHat]) -> F64 {
   lobe.sum(at => at.position * F64(at.response())) / lobe.sum(at => F64(at.response()))
 }
 
@@ -49,7 +50,7 @@ fn center_of(lobe: [Windows]) -> F64 {
 // that.
 data Lobe { center: F64, height: F64, noise: F64 }
 
-fn Lobe.new(stretch: [Windows]) -> Lobe {
+fn Lobe.new(stretch: [TopHat]) -> Lobe {
   top = stretch.max_by(at => at.response()) else panic("a stretch isn't empty")
   noise = F64(4 * top.middle + top.left + top.right).sqrt()
   Lobe { center: center_of(stretch), height: F64(top.response()), noise }
@@ -72,7 +73,7 @@ fn Lobe.push_from(self, neighbor: Lobe, width: F64) -> F64 {
 pub fn find(counts: RawCounts, width: Int) -> List<Peak> {
   require width >= 1
 
-  slid = slide_windows(counts, width)
+  slid = slide_top_hat(counts, width)
   stretches = slid.chunks_by(at => at.response() > 0)
   var lobes = List<Lobe>()
 

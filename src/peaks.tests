@@ -47,7 +47,7 @@ test "peaks are in order and inside the spectrum" (counts: RawCounts, width: u8)
   for index in 1..found.size { expect found[index - 1] < found[index] }
 }
 
-// These 65 counts are just enough for a peak, but only to a window that takes them all in.
+// These 65 counts are just enough for a peak, but only to a strip that takes them all in.
 test "a peak is looked for at the width that's given" {
   width = each(3, 9, 65, 1001, 9001)
   var counts = List.filled(7 * width, u32(0))

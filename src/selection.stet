@@ -14,8 +14,14 @@ pub data Policy {
   window_ends: List<Energy>,
 }
 
-pub type Verdict = accepted(Scale) | rejected(Rejection) | disputed
-pub data Reference { id: RunId, calibration: Calibration, lines: List<Energy>, verdict: Verdict }
+pub type ReferenceVerdict = accepted(Scale) | rejected(Rejection) | disputed
+
+pub data Reference {
+  id: RunId,
+  calibration: Calibration,
+  lines: List<Energy>,
+  verdict: ReferenceVerdict,
+}
 
 pub type Decision = summed(reference: RunId, scale: Scale) | set_aside(Reason)
 
@@ -85,7 +91,12 @@ pub fn judge_references(gathered: Catalog, policy: Policy) -> List<Reference> {
       invariant are_listed(entry.versions[..n], references)
 
       :reference(lines) = run.subject else continue
-      verdict: Verdict = if entry.is_disputed() { :disputed } else { judge(run, lines, policy) }
+      verdict: ReferenceVerdict = if entry.is_disputed() {
+        :disputed
+      } else {
+        judge(run, lines, policy)
+      }
+
       references.push(Reference { id, calibration: run.calibration, lines, verdict })
     }
   }
@@ -93,7 +104,7 @@ pub fn judge_references(gathered: Catalog, policy: Policy) -> List<Reference> {
   references.sorted_by(reference => reference.id)
 }
 
-fn judge(run: Run, lines: [Energy], policy: Policy) -> Verdict {
+fn judge(run: Run, lines: [Energy], policy: Policy) -> ReferenceVerdict {
   claim if drift.corrected_scale(
     run.counts, lines, run.calibration, policy.tolerances,
   ) returns scale {
