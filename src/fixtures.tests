@@ -1,8 +1,8 @@
 // Makes runs and files for the other tests.
 import crc
 import random
+import ./acceptance { Tolerances }
 import ./catalog { Catalog }
-import ./drift { Tolerances }
 import ./energy { Kev, Scale }
 import ./rates { Window }
 import ./runs { Calibration, Name, Run, RunId, Subject }

@@ -3,10 +3,10 @@ import cli
 import file_details
 import io
 import system
+import ./acceptance { Tolerances }
 import ./backgrounds { BadCorrection }
 import ./catalog { Catalog }
 import ./combine { Combined }
-import ./drift { Tolerances }
 import ./energy { ChannelCount, Energy, Grid, Scale, Width, kev_text }
 import ./net_rates { Correction, Overlap }
 import ./ore_file

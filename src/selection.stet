@@ -1,6 +1,6 @@
 // Decides which measurements may be summed, and on which corrected scale.
+import ./acceptance { Rejection, Tolerances, corrected_scale }
 import ./catalog { Catalog }
-import ./drift { Rejection, Tolerances }
 import ./energy { Energy, Scale, Width }
 import ./runs { Calibration, Run, RunId }
 
@@ -69,8 +69,8 @@ pub spec fn is_sound(gathered: Catalog, id: RunId, scale: Scale, policy: Policy)
   entry = gathered.entries.get(id) else return false
   [run] = entry.versions else return false
   :reference(lines) = run.subject else return false
-  found = drift.peaks_of(run.counts, run.calibration)
-  drift.passes_checks(found, lines, run.calibration.scale, scale, policy.tolerances)
+  found = acceptance.peaks_of(run.counts, run.calibration)
+  acceptance.passes_checks(found, lines, run.calibration.scale, scale, policy.tolerances)
 }
 
 // Returns the references in the order of their ids.
@@ -105,15 +105,13 @@ pub fn judge_references(gathered: Catalog, policy: Policy) -> List<Reference> {
 }
 
 fn judge(run: Run, lines: [Energy], policy: Policy) -> ReferenceVerdict {
-  claim if drift.corrected_scale(
-    run.counts, lines, run.calibration, policy.tolerances,
-  ) returns scale {
+  claim if corrected_scale(run.counts, lines, run.calibration, policy.tolerances) returns scale {
     result == :accepted(scale)
   } else {
     result is :rejected(_)
   }
 
-  scale = drift.corrected_scale(run.counts, lines, run.calibration, policy.tolerances) catch e {
+  scale = corrected_scale(run.counts, lines, run.calibration, policy.tolerances) catch e {
     return :rejected(e)
   }
 
@@ -325,7 +323,7 @@ pub fn decide(run: Run, first_copy: RunId?, references: [Reference], policy: Pol
   if accepted is some(other) and other.verdict is :accepted(other_scale) {
     between = (nearest.id.started - other.id.started).abs()
     energies = nearest.lines + policy.window_ends
-    is_over = drift.exceeds(policy.max_drift, energies, scale, other_scale, elapsed, between)
+    is_over = acceptance.exceeds(policy.max_drift, energies, scale, other_scale, elapsed, between)
     prove is_over == nearest.drifts_too_far(other, run, policy)
     if is_over {
       return :set_aside(:scale_moved(min(nearest.id, other.id), max(nearest.id, other.id)))
