@@ -2,8 +2,9 @@
 import ./catalog { Catalog, Entry }
 import ./copies { Labels, are_copies, first_copy }
 import ./energy { Grid, Span }
+import ./references { Policy, Reference, are_references_of, is_sound, judge_references }
 import ./runs { Name, Run, RunId }
-import ./selection { Decision, Policy, Reference, decide }
+import ./selection { Decision, decide }
 import ./sums { Sum }
 
 pub data Outcome { sample: Name, id: RunId, copies: Size, decision: Decision }
@@ -68,15 +69,11 @@ pub fn combine(
 ) -> Combined {
   // The references are the catalog's, and one is accepted only if it's undisputed and passes the
   // checks.
-  claim if succeeds {
-    selection.are_references_of(result.references, gathered, policy)
-  }
+  claim if succeeds { are_references_of(result.references, gathered, policy) }
 
   claim if succeeds {
     every reference in result.references {
-      if reference.verdict is :accepted(scale) {
-        selection.is_sound(gathered, reference.id, scale, policy)
-      }
+      if reference.verdict is :accepted(scale) { is_sound(gathered, reference.id, scale, policy) }
     }
   }
 
@@ -142,7 +139,7 @@ pub fn combine(
     }
   }
 
-  references = selection.judge_references(gathered, policy)
+  references = judge_references(gathered, policy)
   labels = Labels(gathered)
   var outcomes = List<Outcome>(), by_sample = Map<Name, Sum>()
   for id, entry in gathered.entries {

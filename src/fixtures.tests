@@ -5,8 +5,8 @@ import ./acceptance { Tolerances }
 import ./catalog { Catalog }
 import ./energy { Kev, Scale }
 import ./rates { Window }
+import ./references { Policy }
 import ./runs { Calibration, Name, Run, RunId, Subject }
-import ./selection { Policy }
 
 pub const nominal = Scale { offset: 0, gain: 0.02 }
 pub const calibration = Calibration { scale: nominal, resolution: 0.16 }

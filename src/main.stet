@@ -12,8 +12,8 @@ import ./net_rates { Correction, Overlap }
 import ./ore_file
 import ./output
 import ./rates { Window }
+import ./references { Policy }
 import ./runs { Run, RunId }
-import ./selection { Policy }
 import ./sums { TooManyCounts }
 
 // No file is changed but the output, and that only after it's been found safe to replace.

@@ -5,9 +5,10 @@ import ./combine { Combined, Outcome }
 import ./energy { Kev, kev_text }
 import ./net_rates { Correction, NetCounts }
 import ./rates { Window, count_falling_short, rate_in }
+import ./references { Reference }
 import ./repeats
 import ./runs { RunId }
-import ./selection { Reason, Reference }
+import ./selection { Reason }
 import ./sums { Sum }
 
 pub fn write_spectra<E>(combined: Combined, add: fn([u8]) fails E) {

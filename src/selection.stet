@@ -1,27 +1,8 @@
 // Decides which measurements may be summed, and on which corrected scale.
-import ./acceptance { Rejection, Tolerances, corrected_scale }
-import ./catalog { Catalog }
+import ./acceptance
 import ./energy { Energy, Scale, Width }
-import ./runs { Calibration, Run, RunId }
-
-// `max_age` is the most time that may lie between the starts of a measurement and its reference,
-// and `max_drift` is how far the scale may have moved in that time. That's judged at the
-// reference's known lines, and at `window_ends`, which has both ends of every window and band.
-pub data Policy {
-  tolerances: Tolerances,
-  max_age: Duration,
-  max_drift: Width,
-  window_ends: List<Energy>,
-}
-
-pub type ReferenceVerdict = accepted(Scale) | rejected(Rejection) | disputed
-
-pub data Reference {
-  id: RunId,
-  calibration: Calibration,
-  lines: List<Energy>,
-  verdict: ReferenceVerdict,
-}
+import ./references { Policy, Reference, is_nearer, nearest_reference }
+import ./runs { Run, RunId }
 
 pub type Decision = summed(reference: RunId, scale: Scale) | set_aside(Reason)
 
@@ -35,156 +16,53 @@ pub type Reason =
   | scale_moved(earlier: RunId, later: RunId)
   | rejected_across(RunId)
 
-// Whether this is the verdict on one of the catalog's references.
-spec fn Reference.is_from(self, gathered: Catalog, policy: Policy) -> Bool {
-  entry = gathered.entries.get(@id) else return false
-  any run in entry.versions {
-    run.subject is :reference(lines)
-      and @calibration == run.calibration
-      and @lines == lines
-      and @verdict == if entry.versions.size == 1 { judge(run, lines, policy) } else { :disputed }
-  }
-}
-
-// Whether each of these runs that's a reference has a verdict in the list.
-spec fn are_listed(held: [Run], references: [Reference]) -> Bool {
-  every run in held {
-    if run.subject is :reference(_) {
-      any reference in references {
-        reference.id == run.id and reference.calibration == run.calibration
-      }
-    }
-  }
-}
-
-// Whether these are the verdicts on all the catalog's references, and on nothing else.
-pub spec fn are_references_of(references: [Reference], gathered: Catalog, policy: Policy) -> Bool {
-  (every reference in references { reference.is_from(gathered, policy) })
-    and every _, entry in gathered.entries { are_listed(entry.versions, references) }
-}
-
-// Whether the catalog has just one version of this run, which is a reference that passes the checks
-// with `scale` as its fitted scale.
-pub spec fn is_sound(gathered: Catalog, id: RunId, scale: Scale, policy: Policy) -> Bool {
-  entry = gathered.entries.get(id) else return false
-  [run] = entry.versions else return false
-  :reference(lines) = run.subject else return false
-  found = acceptance.peaks_of(run.counts, run.calibration)
-  acceptance.passes_checks(found, lines, run.calibration.scale, scale, policy.tolerances)
-}
-
-// Returns the references in the order of their ids.
-pub fn judge_references(gathered: Catalog, policy: Policy) -> List<Reference> {
-  claim are_references_of(result, gathered, policy)
-  claim every reference in result {
-    if reference.verdict is :accepted(scale) { is_sound(gathered, reference.id, scale, policy) }
-  }
-
-  var references = List<Reference>()
-  for id, entry in gathered.entries {
-    invariant every done, earlier in gathered.entries {
-      _rest.has(done) or are_listed(earlier.versions, references)
-    }
-
-    for n, run in entry.versions {
-      invariant every reference in references { reference.is_from(gathered, policy) }
-      invariant are_listed(entry.versions[..n], references)
-
-      :reference(lines) = run.subject else continue
-      verdict: ReferenceVerdict = if entry.is_disputed() {
-        :disputed
-      } else {
-        judge(run, lines, policy)
-      }
-
-      references.push(Reference { id, calibration: run.calibration, lines, verdict })
-    }
-  }
-
-  references.sorted_by(reference => reference.id)
-}
-
-fn judge(run: Run, lines: [Energy], policy: Policy) -> ReferenceVerdict {
-  claim if corrected_scale(run.counts, lines, run.calibration, policy.tolerances) returns scale {
-    result == :accepted(scale)
-  } else {
-    result is :rejected(_)
-  }
-
-  scale = corrected_scale(run.counts, lines, run.calibration, policy.tolerances) catch e {
-    return :rejected(e)
-  }
-
-  :accepted(scale)
-}
-
-spec fn Reference.could_serve(self, run: Run) -> Bool {
-  @id.detector == run.id.detector and @calibration == run.calibration
-}
-
-// Whether `first` starts nearer to the run than `second` does, or just as near and earlier.
-spec fn is_nearer(first: RunId, second: RunId, run: Run) -> Bool {
-  (to_first, to_second) = (first.started - run.id.started, second.started - run.id.started)
-  to_first.abs() < to_second.abs() or (to_first.abs() == to_second.abs() and to_first < to_second)
-}
-
-// Whether this is the run's nearest reference, and is accepted and within the time limit.
-spec fn Reference.is_usable(self, run: Run, references: [Reference], policy: Policy) -> Bool {
-  @could_serve(run)
-    and @verdict is :accepted(_)
-    and (@id.started - run.id.started).abs() <= policy.max_age
-    and every other in references {
-      not (other.could_serve(run) and is_nearer(other.id, @id, run))
-    }
-}
-
 // Which references count, on a measurement's other side.
 type Among = all | accepted
 
 // Whether this is a reference within the time limit, on the run's other side from `used`.
-spec fn Reference.is_across(self, run: Run, used: RunId, among: Among, policy: Policy) -> Bool {
-  (here, measured) = (@id.started, run.id.started)
-  @could_serve(run)
-    and (among == :all or @verdict is :accepted(_))
+spec fn is_across(other: Reference, run: Run, used: RunId, among: Among, policy: Policy) -> Bool {
+  (here, measured) = (other.id.started, run.id.started)
+  other.could_serve(run)
+    and (among == :all or other.verdict is :accepted(_))
     and (here - measured).abs() <= policy.max_age
     and (used.started < measured < here or here < measured < used.started)
 }
 
-spec fn Reference.is_nearest_across(
-  self,
+spec fn is_nearest_across(
+  found: Reference,
   run: Run,
   used: RunId,
   among: Among,
   references: [Reference],
   policy: Policy,
 ) -> Bool {
-  @is_across(run, used, among, policy) and every other in references {
-    not (other.is_across(run, used, among, policy) and is_nearer(other.id, @id, run))
+  is_across(found, run, used, among, policy) and every other in references {
+    not (is_across(other, run, used, among, policy) and is_nearer(other.id, found.id, run))
   }
 }
 
 // Whether the run's share of the movement from one reference to the other is over the limit at this
 // energy. This scale puts it at channel `(energy - offset) / gain`, and both sides are multiplied
 // by that gain and by the time between the references, so that nothing is rounded.
-spec fn Reference.drifts_at(
-  self,
+spec fn drifts_at(
+  used: Reference,
   energy: Energy,
   other: Reference,
   run: Run,
   limit: Width,
 ) -> Bool {
-  :accepted(from) = @verdict else return false
+  :accepted(from) = used.verdict else return false
   :accepted(to) = other.verdict else return false
-  elapsed = (@id.started - run.id.started).abs().ms()
-  between = (@id.started - other.id.started).abs().ms()
+  elapsed = (used.id.started - run.id.started).abs().ms()
+  between = (used.id.started - other.id.started).abs().ms()
   placed = to.offset.units * from.gain.units + to.gain.units * (energy.units - from.offset.units)
   (placed - energy.units * from.gain.units).abs() * elapsed
     > limit.units * from.gain.units * between
 }
 
-spec fn Reference.drifts_too_far(self, other: Reference, run: Run, policy: Policy) -> Bool {
-  (any line in @lines { @drifts_at(line, other, run, policy.max_drift) })
-    or any end in policy.window_ends { @drifts_at(end, other, run, policy.max_drift) }
+spec fn drifts_too_far(used: Reference, other: Reference, run: Run, policy: Policy) -> Bool {
+  (any line in used.lines { drifts_at(used, line, other, run, policy.max_drift) })
+    or any end in policy.window_ends { drifts_at(used, end, other, run, policy.max_drift) }
 }
 
 // A drift that's within the limit at both ends of a window is within it all the way across.
@@ -198,27 +76,27 @@ pub proof fn ends_bound_the_drift(
   high: Energy,
 ) {
   require low <= inside <= high
-  claim if used.drifts_at(inside, other, run, limit) {
-    used.drifts_at(low, other, run, limit) or used.drifts_at(high, other, run, limit)
+  claim if drifts_at(used, inside, other, run, limit) {
+    drifts_at(used, low, other, run, limit) or drifts_at(used, high, other, run, limit)
   }
 }
 
 // Whether the drift from this reference is within the limit, toward the nearest accepted one on the
 // run's other side, if there is one.
-spec fn Reference.is_steady(self, run: Run, references: [Reference], policy: Policy) -> Bool {
-  (every other in references { not other.is_across(run, @id, :accepted, policy) })
+spec fn is_steady(used: Reference, run: Run, references: [Reference], policy: Policy) -> Bool {
+  (every other in references { not is_across(other, run, used.id, :accepted, policy) })
     or any other in references {
-      other.is_nearest_across(run, @id, :accepted, references, policy)
-        and not @drifts_too_far(other, run, policy)
+      is_nearest_across(other, run, used.id, :accepted, references, policy)
+        and not drifts_too_far(used, other, run, policy)
     }
 }
 
 // Whether this reference is rejected, and the run's share of a movement of `max_shift` from `used`
 // to here would be over the limit.
-spec fn Reference.may_hide_a_jump(self, run: Run, used: RunId, policy: Policy) -> Bool {
+spec fn may_hide_a_jump(other: Reference, run: Run, used: RunId, policy: Policy) -> Bool {
   elapsed = (used.started - run.id.started).abs().ms()
-  between = (used.started - @id.started).abs().ms()
-  @verdict is not :accepted(_)
+  between = (used.started - other.id.started).abs().ms()
+  other.verdict is not :accepted(_)
     and policy.tolerances.max_shift.units * elapsed > policy.max_drift.units * between
 }
 
@@ -239,16 +117,18 @@ pub fn decide(run: Run, first_copy: RunId?, references: [Reference], policy: Pol
 
   claim if result is :summed(id, scale) {
     any used in references {
-      used.id == id and used.verdict == :accepted(scale) and used.is_steady(run, references, policy)
+      used.id == id
+        and used.verdict == :accepted(scale)
+        and is_steady(used, run, references, policy)
     }
   }
 
   // If the nearest reference on its other side is rejected, it's too far off for a jump to count.
   claim if result is :summed(id, _) {
-    (every other in references { not other.is_across(run, id, :all, policy) })
+    (every other in references { not is_across(other, run, id, :all, policy) })
       or any other in references {
-        other.is_nearest_across(run, id, :all, references, policy)
-          and not other.may_hide_a_jump(run, id, policy)
+        is_nearest_across(other, run, id, :all, references, policy)
+          and not may_hide_a_jump(other, run, id, policy)
       }
   }
 
@@ -276,19 +156,19 @@ pub fn decide(run: Run, first_copy: RunId?, references: [Reference], policy: Pol
       :same_counts(id) => first_copy == id
       :scale_moved(earlier, later) => any used in references {
         used.is_usable(run, references, policy) and any other in references {
-          other.is_nearest_across(run, used.id, :accepted, references, policy)
-            and used.drifts_too_far(other, run, policy)
+          is_nearest_across(other, run, used.id, :accepted, references, policy)
+            and drifts_too_far(used, other, run, policy)
             and earlier.started < later.started
             and ((earlier, later) == (used.id, other.id) or (earlier, later) == (other.id, used.id))
         }
       }
       :rejected_across(id) => any used in references {
         used.is_usable(run, references, policy)
-          and used.is_steady(run, references, policy)
+          and is_steady(used, run, references, policy)
           and any other in references {
             other.id == id
-              and other.is_nearest_across(run, used.id, :all, references, policy)
-              and other.may_hide_a_jump(run, used.id, policy)
+              and is_nearest_across(other, run, used.id, :all, references, policy)
+              and may_hide_a_jump(other, run, used.id, policy)
           }
       }
     }
@@ -324,7 +204,7 @@ pub fn decide(run: Run, first_copy: RunId?, references: [Reference], policy: Pol
     between = (nearest.id.started - other.id.started).abs()
     energies = nearest.lines + policy.window_ends
     is_over = acceptance.exceeds(policy.max_drift, energies, scale, other_scale, elapsed, between)
-    prove is_over == nearest.drifts_too_far(other, run, policy)
+    prove is_over == drifts_too_far(nearest, other, run, policy)
     if is_over {
       return :set_aside(:scale_moved(min(nearest.id, other.id), max(nearest.id, other.id)))
     }
@@ -342,25 +222,6 @@ pub fn decide(run: Run, first_copy: RunId?, references: [Reference], policy: Pol
   :summed(nearest.id, scale)
 }
 
-// Rejected references count too. One may mean that the scale has jumped, and then a good one from
-// further away would give a wrong correction.
-fn nearest_reference(run: Run, references: [Reference]) -> read Reference? {
-  claim if result is some(found) { references.has(found) and found.could_serve(run) }
-  claim every other in references {
-    if other.could_serve(run) {
-      result is some(found) and not is_nearer(other.id, found.id, run)
-    }
-  }
-
-  var nearest: read Reference? = none
-  for reference in references {
-    if nearest is some(best) and best.rank(run) <= reference.rank(run) { continue }
-    if reference.matches(run) { nearest = reference }
-  }
-
-  nearest
-}
-
 // The nearest reference within the time limit, on the run's other side from `used`.
 fn nearest_across(
   run: Run,
@@ -371,8 +232,8 @@ fn nearest_across(
 ) -> read Reference? {
   claim match result {
     some(found) =>
-      references.has(found) and found.is_nearest_across(run, used, among, references, policy)
-    none => every other in references { not other.is_across(run, used, among, policy) }
+      references.has(found) and is_nearest_across(found, run, used, among, references, policy)
+    none => every other in references { not is_across(other, run, used, among, policy) }
   }
 
   measured = run.id.started
@@ -394,12 +255,3 @@ fn nearest_across(
 
   nearest
 }
-
-fn Reference.matches(self, run: Run) -> Bool {
-  @id.detector == run.id.detector and @calibration == run.calibration
-}
-
-// Of two references that are equally near, the earlier comes first.
-fn Reference.rank(self, run: Run) -> (Duration, Moment) { (@time_from(run), @id.started) }
-
-fn Reference.time_from(self, run: Run) -> Duration { (@id.started - run.id.started).abs() }

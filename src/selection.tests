@@ -2,6 +2,8 @@ import ./energy { Kev }
 import ./fixtures {
   blank_reference_at, catalog_of, id_at, on_detector, reference_at, run_of, usual_policy,
 }
+import ./references { judge_references }
+import ./runs { Calibration }
 
 fn measurement() -> Run { run_of(:sample("A"), 600, [1]) }
 
