@@ -1,5 +1,4 @@
-// Works out a detector's true energy scale from a reference, or says why it can't be trusted, and
-// how far that scale moves between two references.
+// Works out a detector's true energy scale from a reference, or says why it can't be trusted.
 import ./energy { Energy, Kev, Offset, Scale, Width, kev_text }
 import ./peaks { Peak }
 import ./runs { Calibration, RawCounts }
@@ -200,25 +199,4 @@ fn gain_uncertainty_percent(anchors: [Anchor]) -> F64 {
 
 fn is_plausible(fitted: Width, nominal: Width) -> Bool {
   (fitted.units - nominal.units).abs() * 100 <= nominal.units * max_gain_change_percent
-}
-
-// Whether any of these energies has moved by more than `limit` after `elapsed`, on a scale that
-// goes steadily from `from` to `to` in the time `between`.
-//
-// Two peaks are at least two channels apart, so a fitted gain is at most 500 keV. That keeps these
-// products in an i128, for two references of one calibration and any times that a file can hold.
-pub fn exceeds(
-  limit: Width,
-  energies: [Energy],
-  from: Scale,
-  to: Scale,
-  elapsed: Duration,
-  between: Duration,
-) -> Bool {
-  gain = i128(from.gain.units)
-  energies.any(energy => {
-    movement_times_gain = gain * (to.offset.units - from.offset.units)
-      + (to.gain.units - gain) * (energy.units - from.offset.units)
-    movement_times_gain.abs() * elapsed.ms() > gain * limit.units * between.ms()
-  })
 }

@@ -1,6 +1,6 @@
 // Decides which measurements may be summed, and on which corrected scale.
-import ./acceptance
-import ./energy { Energy, Scale, Width }
+import ./drift { drifts_too_far, is_across, is_nearest_across, is_steady, may_hide_a_jump }
+import ./energy { Scale }
 import ./references { Policy, Reference, is_nearer, nearest_reference }
 import ./runs { Run, RunId }
 
@@ -15,90 +15,6 @@ pub type Reason =
   | same_counts(RunId)
   | scale_moved(earlier: RunId, later: RunId)
   | rejected_across(RunId)
-
-// Which references count, on a measurement's other side.
-type Among = all | accepted
-
-// Whether this is a reference within the time limit, on the run's other side from `used`.
-spec fn is_across(other: Reference, run: Run, used: RunId, among: Among, policy: Policy) -> Bool {
-  (here, measured) = (other.id.started, run.id.started)
-  other.could_serve(run)
-    and (among == :all or other.verdict is :accepted(_))
-    and (here - measured).abs() <= policy.max_age
-    and (used.started < measured < here or here < measured < used.started)
-}
-
-spec fn is_nearest_across(
-  found: Reference,
-  run: Run,
-  used: RunId,
-  among: Among,
-  references: [Reference],
-  policy: Policy,
-) -> Bool {
-  is_across(found, run, used, among, policy) and every other in references {
-    not (is_across(other, run, used, among, policy) and is_nearer(other.id, found.id, run))
-  }
-}
-
-// Whether the run's share of the movement from one reference to the other is over the limit at this
-// energy. This scale puts it at channel `(energy - offset) / gain`, and both sides are multiplied
-// by that gain and by the time between the references, so that nothing is rounded.
-spec fn drifts_at(
-  used: Reference,
-  energy: Energy,
-  other: Reference,
-  run: Run,
-  limit: Width,
-) -> Bool {
-  :accepted(from) = used.verdict else return false
-  :accepted(to) = other.verdict else return false
-  elapsed = (used.id.started - run.id.started).abs().ms()
-  between = (used.id.started - other.id.started).abs().ms()
-  placed = to.offset.units * from.gain.units + to.gain.units * (energy.units - from.offset.units)
-  (placed - energy.units * from.gain.units).abs() * elapsed
-    > limit.units * from.gain.units * between
-}
-
-spec fn drifts_too_far(used: Reference, other: Reference, run: Run, policy: Policy) -> Bool {
-  (any line in used.lines { drifts_at(used, line, other, run, policy.max_drift) })
-    or any end in policy.window_ends { drifts_at(used, end, other, run, policy.max_drift) }
-}
-
-// A drift that's within the limit at both ends of a window is within it all the way across.
-pub proof fn ends_bound_the_drift(
-  used: Reference,
-  other: Reference,
-  run: Run,
-  limit: Width,
-  low: Energy,
-  inside: Energy,
-  high: Energy,
-) {
-  require low <= inside <= high
-  claim if drifts_at(used, inside, other, run, limit) {
-    drifts_at(used, low, other, run, limit) or drifts_at(used, high, other, run, limit)
-  }
-}
-
-// Whether the drift from this reference is within the limit, toward the nearest accepted one on the
-// run's other side, if there is one.
-spec fn is_steady(used: Reference, run: Run, references: [Reference], policy: Policy) -> Bool {
-  (every other in references { not is_across(other, run, used.id, :accepted, policy) })
-    or any other in references {
-      is_nearest_across(other, run, used.id, :accepted, references, policy)
-        and not drifts_too_far(used, other, run, policy)
-    }
-}
-
-// Whether this reference is rejected, and the run's share of a movement of `max_shift` from `used`
-// to here would be over the limit.
-spec fn may_hide_a_jump(other: Reference, run: Run, used: RunId, policy: Policy) -> Bool {
-  elapsed = (used.started - run.id.started).abs().ms()
-  between = (used.started - other.id.started).abs().ms()
-  other.verdict is not :accepted(_)
-    and policy.tolerances.max_shift.units * elapsed > policy.max_drift.units * between
-}
 
 // `first_copy` is the first of the other measurements that have this one's counts.
 pub fn decide(run: Run, first_copy: RunId?, references: [Reference], policy: Policy) -> Decision {
@@ -190,68 +106,14 @@ pub fn decide(run: Run, first_copy: RunId?, references: [Reference], policy: Pol
   :accepted(scale) = nearest.verdict else return :set_aside(:rejected_reference(nearest.id))
   if first_copy is some(id) { return :set_aside(:same_counts(id)) }
 
-  next =
-    nearest_across(run, nearest.id, :all, references, policy) else return :summed(nearest.id, scale)
-  is_rejected = next.verdict is not :accepted(_)
-  accepted = if is_rejected {
-    nearest_across(run, nearest.id, :accepted, references, policy)
-  } else {
-    next
+  across = drift.other_side(run, nearest.id, references, policy)
+  if across.accepted is some(other) and drift.exceeds_toward_accepted(run, nearest, other, policy) {
+    return :set_aside(:scale_moved(min(nearest.id, other.id), max(nearest.id, other.id)))
   }
 
-  elapsed = nearest.time_from(run)
-  if accepted is some(other) and other.verdict is :accepted(other_scale) {
-    between = (nearest.id.started - other.id.started).abs()
-    energies = nearest.lines + policy.window_ends
-    is_over = acceptance.exceeds(policy.max_drift, energies, scale, other_scale, elapsed, between)
-    prove is_over == drifts_too_far(nearest, other, run, policy)
-    if is_over {
-      return :set_aside(:scale_moved(min(nearest.id, other.id), max(nearest.id, other.id)))
-    }
-  }
-
-  // A reference may have been rejected because its peaks moved by more than `max_shift`.
-  if is_rejected {
-    between = (nearest.id.started - next.id.started).abs()
-    movement = i128(policy.tolerances.max_shift.units)
-    if movement * elapsed.ms() > i128(policy.max_drift.units) * between.ms() {
-      return :set_aside(:rejected_across(next.id))
-    }
+  if across.rejected is some(other) and drift.exceeds_toward_rejected(run, nearest, other, policy) {
+    return :set_aside(:rejected_across(other.id))
   }
 
   :summed(nearest.id, scale)
-}
-
-// The nearest reference within the time limit, on the run's other side from `used`.
-fn nearest_across(
-  run: Run,
-  used: RunId,
-  among: Among,
-  references: [Reference],
-  policy: Policy,
-) -> read Reference? {
-  claim match result {
-    some(found) =>
-      references.has(found) and is_nearest_across(found, run, used, among, references, policy)
-    none => every other in references { not is_across(other, run, used, among, policy) }
-  }
-
-  measured = run.id.started
-  if used.started == measured { return none }
-
-  (from, to) = if used.started < measured {
-    (measured, measured + policy.max_age)
-  } else {
-    (measured - policy.max_age, measured)
-  }
-
-  var nearest: read Reference? = none
-  for reference in references {
-    if not (from <= reference.id.started <= to) or reference.id.started == measured { continue }
-    if nearest is some(best) and best.rank(run) <= reference.rank(run) { continue }
-    if among == :accepted and reference.verdict is not :accepted(_) { continue }
-    if reference.matches(run) { nearest = reference }
-  }
-
-  nearest
 }

@@ -1,4 +1,4 @@
-import ./energy { Kev }
+import ./energy { Energy, Kev }
 import ./fixtures {
   blank_reference_at, catalog_of, id_at, on_detector, reference_at, run_of, usual_policy,
 }
