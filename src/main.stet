@@ -10,7 +10,10 @@ import ./combine { Combined }
 import ./energy { ChannelCount, Energy, Grid, Scale, Width, kev_text }
 import ./net_rates { Correction, Overlap }
 import ./ore_file
-import ./output
+import ./output/rates_csv { rates_csv }
+import ./output/report { report }
+import ./output/sums_csv { write_spectra }
+import ./output/warnings { warnings }
 import ./rates { Window }
 import ./references { Policy }
 import ./runs { Run, RunId }
@@ -163,7 +166,7 @@ fn save_spectra(out: Path, combined: Combined) {
     fail bad_input("--out names {protected.description}, which won't be overwritten")
   }
 
-  io.save_or_print(out, add => output.write_spectra(combined, add))
+  io.save_or_print(out, add => write_spectra(combined, add))
 }
 
 // The lines aren't logged, since a log may lose one or cut it short, and not say so.
@@ -244,8 +247,8 @@ fn run(options: Options) -> Status {
   }
 
   // There's no CSV of rates until the warnings about those same rates have been written.
-  claim before output.rates_csv(tabled, tabled_windows, _) {
-    any output.warnings(combined, windows) returned lines {
+  claim before rates_csv(tabled, tabled_windows, _) {
+    any warnings(combined, windows) returned lines {
       identical(combined, tabled) and windows == tabled_windows and warn(lines) returned _
     }
   }
@@ -285,14 +288,14 @@ fn run(options: Options) -> Status {
     }
   }
 
-  if options.csv { warn(output.warnings(combined, options.windows)) }
-  report = if options.csv {
-    output.rates_csv(combined, options.windows, corrections)
+  if options.csv { warn(warnings(combined, options.windows)) }
+  printed = if options.csv {
+    rates_csv(combined, options.windows, corrections)
   } else {
-    output.report(combined, options.windows, excluded, corrections)
+    report(combined, options.windows, excluded, corrections)
   }
 
-  io.with_stdout(add => add(report)) catch e {
+  io.with_stdout(add => add(printed)) catch e {
     fail output_failed("the report is incomplete: {e.unquoted()}")
   }
 

@@ -1,0 +1,138 @@
+// The report that the chemist reads.
+import unicode { Align }
+import ../combine { Combined, Outcome }
+import ../energy { Kev, kev_text }
+import ../net_rates { Correction }
+import ../rates { Window }
+import ../references { Reference }
+import ../runs { RunId }
+import ../selection { Reason }
+import ../sums { Sum }
+import ./figures { cells, net_cells, rate_cells, seconds_text }
+import ./marks { coverage_mark, repeats_mark }
+
+pub fn report(
+  combined: Combined,
+  windows: [Window],
+  excluded: [RunId] = [],
+  corrections: [Correction] = [],
+) -> Text {
+  var tables: List<Text> = [reference_table(combined), outcome_table(combined), sum_table(combined)]
+  if not excluded.is_empty() {
+    tables.insert(0, laid_out(["Excluded"], excluded.map(id => cells(["{id}"]))))
+  }
+
+  if not windows.is_empty() { tables.push(rate_table(combined, windows)) }
+  if not corrections.is_empty() { tables.push(net_table(combined, corrections)) }
+  tables.join("\n")
+}
+
+fn reference_table(combined: Combined) -> Text {
+  var rows =
+    combined.references.map(reference => cells(["{reference.id}", verdict_text(reference)]))
+  rows.dedup()  // A disputed reference is in the list once for each of its versions.
+  laid_out(["Reference", "Verdict"], rows)
+}
+
+fn verdict_text(reference: Reference) -> Text {
+  claim result.starts_with(if reference.verdict is :accepted(_) { "accepted" } else { "rejected" })
+
+  match reference.verdict {
+    :accepted(scale) => {
+      "accepted: offset {ev_text(scale.offset, 1)} eV, gain {ev_text(scale.gain, 4)} eV"
+    }
+    :rejected(rejection) => "rejected: {rejection.message()}"
+    :disputed => "rejected: its copies differ"
+  }
+}
+
+fn outcome_table(combined: Combined) -> Text {
+  rows = combined.outcomes.map(outcome => {
+    cells([outcome.sample, "{outcome.id}", decision_text(outcome)])
+  })
+
+  laid_out(["Sample", "Measurement", "Outcome"], rows)
+}
+
+internal fn decision_text(outcome: Outcome) -> Text {
+  claim result.starts_with(if outcome.decision is :summed(_, _) { "summed" } else { "set aside" })
+
+  match outcome.decision {
+    :summed(id, _) if outcome.copies > 1 => "summed using {id} (once, of {outcome.copies} copies)"
+    :summed(id, _) => "summed using {id}"
+    :set_aside(reason) => "set aside: {reason_text(reason)}"
+  }
+}
+
+fn reason_text(reason: Reason) -> Text {
+  match reason {
+    :disputed => "its copies differ"
+    :bad_live_time => "its live time is zero or above its real time"
+    :no_reference => "no reference has its detector and calibration"
+    :distant_reference(id) => "nearest reference {id} is too far off in time"
+    :rejected_reference(id) => "nearest reference {id} was rejected"
+    :same_counts(id) => "it has the same counts as {id}"
+    :scale_moved(earlier, later) => "the scale moved between {earlier} and {later}"
+    :rejected_across(id) => "reference {id} on its other side was rejected"
+  }
+}
+
+fn sum_table(combined: Combined) -> Text {
+  rows = combined.samples().map(sample => {
+    sum = combined.sums[sample]
+    cells([
+      sample,
+      "{sum.members.size}",
+      seconds_text(sum.live_ms),
+      "{sum.binned.below}",
+      "{sum.binned.channels.sum()}",
+      "{sum.binned.above}",
+      "{sum.total}",
+    ])
+  })
+
+  laid_out(["Sample", "Summed", "Live s", "Below", "Inside", "Above", "Total"], rows, numbers: 6)
+}
+
+internal fn rate_table(combined: Combined, windows: [Window]) -> Text {
+  rows = combined.samples().flat_map(sample => windows.map(window => {
+    sum = combined.sums[sample]
+    cells([sample, window.name, "{kev_text(window.low)}-{kev_text(window.high)}"])
+      + rate_cells(window, sum)
+      + warning_cells(window, sum)
+  }))
+
+  laid_out(["Sample", "Window", "keV", "Counts", "Per live s", "+/-"], rows, numbers: 3)
+}
+
+fn warning_cells(window: Window, sum: Sum) -> List<Text> {
+  claim if coverage_mark(window, sum) is some(mark) { result is [cell] and cell.starts_with(mark) }
+  claim if repeats_mark(window, sum) is some(mark) { result is [cell] and cell.ends_with(mark) }
+  claim result.is_empty()
+    == (coverage_mark(window, sum) is none and repeats_mark(window, sum) is none)
+
+  match (coverage_mark(window, sum), repeats_mark(window, sum)) {
+    (none, none) => []
+    (some(mark), none) | (none, some(mark)) => [mark]
+    (some(first), some(second)) => ["{first}; {second}"]
+  }
+}
+
+fn net_table(combined: Combined, corrections: [Correction]) -> Text {
+  rows = combined.samples().flat_map(sample => corrections.map(correction => {
+    cells([sample, correction.target.window.name])
+      + net_cells(correction, combined.sums[sample], no_figure: "-")
+  }))
+
+  figures = cells(["Background", "Overlap", "Net", "+/-", "Limit"])
+  laid_out(cells(["Sample", "Window", "Used", "Live s"]) + figures, rows, numbers: 7)
+}
+
+// The last `numbers` columns are aligned to the right.
+fn laid_out(take header: List<Text>, take rows: List<List<Text>>, numbers: Int = 0) -> Text {
+  alignments = List.filled(header.size - numbers, Align.left) + List.filled(numbers, Align.right)
+  rows.insert(0, header)
+  unicode.format_table(rows, alignments)
+}
+
+fn ev_text(value: Kev, places: Int) -> Text { (F64(value.units) / 1e6).to_fixed(places) }

@@ -1,0 +1,58 @@
+// The lines that go to standard error with --csv.
+import ../combine { Combined, Outcome }
+import ../rates { Window }
+import ../repeats
+import ../sums { Sum }
+import ./marks { coverage_mark, repeats_mark }
+import ./report { decision_text }
+
+// What the report says of a measurement that's set aside or a rate that's marked, for which the CSV
+// of rates has no cells.
+pub fn warnings(combined: Combined, windows: [Window]) -> List<Text> {
+  claim every outcome in combined.outcomes {
+    if outcome.decision is :set_aside(_) { result.has(outcome_warning(outcome)) }
+  }
+
+  claim every sample, sum in combined.sums {
+    every window in windows {
+      every line in rate_warnings(sample, window, sum) { result.has(line) }
+    }
+  }
+
+  var lines =
+    combined.outcomes.filter(outcome => outcome.decision is :set_aside(_)).map(outcome_warning)
+  samples = combined.samples()
+  for n, sample in samples {
+    invariant every done in samples[..n] {
+      every window in windows {
+        every line in rate_warnings(done, window, combined.sums[done]) { lines.has(line) }
+      }
+    }
+
+    lines += windows.flat_map(window => rate_warnings(sample, window, combined.sums[sample]))
+  }
+
+  lines
+}
+
+fn rate_warnings(sample: Str, window: Window, sum: Sum) -> List<Text> {
+  // A rate has one warning if its window wasn't covered for all of its live time, and one if its
+  // repeats disagree.
+  claim {
+    is_covered = every _, member in sum.members { member.reaches(window.low, window.high) }
+    result.size
+      == (if is_covered { 0 } else { 1 }) + if repeats.disagree(window, sum) { 1 } else { 0 }
+  }
+
+  var lines = List<Text>()
+  if coverage_mark(window, sum) is some(mark) {
+    lines.push("{sample}: the rate in {window} {mark}")
+  }
+
+  if repeats_mark(window, sum) is some(mark) { lines.push("{sample}: in {window}, {mark}") }
+  lines
+}
+
+fn outcome_warning(outcome: Outcome) -> Text {
+  "{outcome.sample}: {outcome.id} was {decision_text(outcome)}"
+}
