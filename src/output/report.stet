@@ -9,7 +9,7 @@ import ../runs { RunId }
 import ../selection { Reason }
 import ../sums { Sum }
 import ./figures { cells, net_cells, rate_cells, seconds_text }
-import ./marks { coverage_mark, repeats_mark }
+import ./marks { marks_on }
 
 pub fn report(
   combined: Combined,
@@ -99,23 +99,25 @@ internal fn rate_table(combined: Combined, windows: [Window]) -> Text {
     sum = combined.sums[sample]
     cells([sample, window.name, "{kev_text(window.low)}-{kev_text(window.high)}"])
       + rate_cells(window, sum)
-      + warning_cells(window, sum)
+      + mark_cells(window, sum)
   }))
 
   laid_out(["Sample", "Window", "keV", "Counts", "Per live s", "+/-"], rows, numbers: 3)
 }
 
-fn warning_cells(window: Window, sum: Sum) -> List<Text> {
-  claim if coverage_mark(window, sum) is some(mark) { result is [cell] and cell.starts_with(mark) }
-  claim if repeats_mark(window, sum) is some(mark) { result is [cell] and cell.ends_with(mark) }
-  claim result.is_empty()
-    == (coverage_mark(window, sum) is none and repeats_mark(window, sum) is none)
-
-  match (coverage_mark(window, sum), repeats_mark(window, sum)) {
-    (none, none) => []
-    (some(mark), none) | (none, some(mark)) => [mark]
-    (some(first), some(second)) => ["{first}; {second}"]
+// A rate's marks share one cell, and a rate that has none has no such cell.
+fn mark_cells(window: Window, sum: Sum) -> List<Text> {
+  claim result.is_empty() == marks_on(window, sum).is_empty()
+  claim if marks_on(window, sum).first() is some(mark) {
+    result is [cell] and cell.starts_with(mark.text())
   }
+
+  claim if marks_on(window, sum).last() is some(mark) {
+    result is [cell] and cell.ends_with(mark.text())
+  }
+
+  marks = marks_on(window, sum)
+  if marks.is_empty() { [] } else { [marks.map(mark => mark.text()).join("; ")] }
 }
 
 fn net_table(combined: Combined, corrections: [Correction]) -> Text {

@@ -1,9 +1,8 @@
 // The lines that go to standard error with --csv.
 import ../combine { Combined, Outcome }
 import ../rates { Window }
-import ../repeats
 import ../sums { Sum }
-import ./marks { coverage_mark, repeats_mark }
+import ./marks { marks_on }
 import ./report { decision_text }
 
 // What the report says of a measurement that's set aside or a rate that's marked, for which the CSV
@@ -36,21 +35,12 @@ pub fn warnings(combined: Combined, windows: [Window]) -> List<Text> {
 }
 
 fn rate_warnings(sample: Str, window: Window, sum: Sum) -> List<Text> {
-  // A rate has one warning if its window wasn't covered for all of its live time, and one if its
-  // repeats disagree.
-  claim {
-    is_covered = every _, member in sum.members { member.reaches(window.low, window.high) }
-    result.size
-      == (if is_covered { 0 } else { 1 }) + if repeats.disagree(window, sum) { 1 } else { 0 }
-  }
+  claim result.size == marks_on(window, sum).size
 
-  var lines = List<Text>()
-  if coverage_mark(window, sum) is some(mark) {
-    lines.push("{sample}: the rate in {window} {mark}")
-  }
-
-  if repeats_mark(window, sum) is some(mark) { lines.push("{sample}: in {window}, {mark}") }
-  lines
+  marks_on(window, sum).map(mark => match mark {
+    :may_be_too_low(_, _) => "{sample}: the rate in {window} {mark.text()}"
+    :repeats_disagree(_) => "{sample}: in {window}, {mark.text()}"
+  })
 }
 
 fn outcome_warning(outcome: Outcome) -> Text {
