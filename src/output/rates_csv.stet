@@ -5,15 +5,26 @@ import ../energy { kev_text }
 import ../net_rates { Correction }
 import ../rates { Window }
 import ../sums { Sum }
-import ./figures { cells, net_cells, rate_cells, seconds_text }
+import ./figures { NetFigure, net_cells, rate_cells, seconds_text }
 
-const rates_header = "sample,window,from_kev,to_kev,summed,live_seconds,counts,rate,rate_sd,"
-  + "net_used,net_live_seconds,background,overlap,net,net_sd,limit,verdict\n"
+// A row has its names, its rate and its net rate, in that order.
+const name_columns: List<Text> = ["sample", "window"]
+
+const rate_columns: List<Text> = [
+  "from_kev", "to_kev", "summed", "live_seconds", "counts", "rate", "rate_sd",
+]
+
+const net_columns: List<Text> =
+  ["net_used", "net_live_seconds"] + NetFigure.all.map(figure => figure.column) + ["verdict"]
+
+const columns = name_columns + rate_columns + net_columns
+
+claim columns.size == 17
 
 // The report's rates and net rates, as one table for a database.
 pub fn rates_csv(combined: Combined, windows: [Window], corrections: [Correction]) -> Text {
   by_window = Map.of(corrections, correction => (correction.target.window, correction))
-  var text = rates_header
+  var text = "{columns.join(",")}\n"
   for sample in combined.samples() {
     for window in windows {
       figures = figure_cells(window, by_window.get(window), combined.sums[sample])
@@ -33,12 +44,12 @@ fn names_csv(sample: Str, window: Str) -> Text {
 }
 
 fn figure_cells(window: Window, correction: read Correction?, sum: Sum) -> List<Text> {
-  claim result.size == 15
+  claim name_columns.size + result.size == columns.size
 
-  ends = cells([kev_text(window.low), kev_text(window.high)])
+  ends: List<Text> = [kev_text(window.low), kev_text(window.high)]
   gross = ends + ["{sum.members.size}", seconds_text(sum.live_ms)] + rate_cells(window, sum)
   match correction {
     some(own) => gross + net_cells(own, sum, no_figure: "")
-    none => gross + List.filled(8, "")
+    none => gross + net_columns.map(_ => "")
   }
 }

@@ -8,7 +8,7 @@ import ../references { Reference }
 import ../runs { RunId }
 import ../selection { Reason }
 import ../sums { Sum }
-import ./figures { cells, net_cells, rate_cells, seconds_text }
+import ./figures { NetFigure, net_cells, rate_cells, seconds_text }
 import ./marks { marks_on }
 
 pub fn report(
@@ -19,7 +19,7 @@ pub fn report(
 ) -> Text {
   var tables: List<Text> = [reference_table(combined), outcome_table(combined), sum_table(combined)]
   if not excluded.is_empty() {
-    tables.insert(0, laid_out(["Excluded"], excluded.map(id => cells(["{id}"]))))
+    tables.insert(0, laid_out(excluded.map(id => ["{id}"]), ["Excluded"]))
   }
 
   if not windows.is_empty() { tables.push(rate_table(combined, windows)) }
@@ -28,10 +28,10 @@ pub fn report(
 }
 
 fn reference_table(combined: Combined) -> Text {
-  var rows =
-    combined.references.map(reference => cells(["{reference.id}", verdict_text(reference)]))
+  var rows: List<List<Text>> =
+    combined.references.map(reference => ["{reference.id}", verdict_text(reference)])
   rows.dedup()  // A disputed reference is in the list once for each of its versions.
-  laid_out(["Reference", "Verdict"], rows)
+  laid_out(rows, ["Reference", "Verdict"])
 }
 
 fn verdict_text(reference: Reference) -> Text {
@@ -47,11 +47,9 @@ fn verdict_text(reference: Reference) -> Text {
 }
 
 fn outcome_table(combined: Combined) -> Text {
-  rows = combined.outcomes.map(outcome => {
-    cells([outcome.sample, "{outcome.id}", decision_text(outcome)])
-  })
-
-  laid_out(["Sample", "Measurement", "Outcome"], rows)
+  rows: List<List<Text>> =
+    combined.outcomes.map(outcome => [outcome.sample, "{outcome.id}", decision_text(outcome)])
+  laid_out(rows, ["Sample", "Measurement", "Outcome"])
 }
 
 internal fn decision_text(outcome: Outcome) -> Text {
@@ -78,9 +76,9 @@ fn reason_text(reason: Reason) -> Text {
 }
 
 fn sum_table(combined: Combined) -> Text {
-  rows = combined.samples().map(sample => {
+  rows: List<List<Text>> = combined.samples().map(sample => {
     sum = combined.sums[sample]
-    cells([
+    [
       sample,
       "{sum.members.size}",
       seconds_text(sum.live_ms),
@@ -88,21 +86,20 @@ fn sum_table(combined: Combined) -> Text {
       "{sum.binned.channels.sum()}",
       "{sum.binned.above}",
       "{sum.total}",
-    ])
+    ]
   })
 
-  laid_out(["Sample", "Summed", "Live s", "Below", "Inside", "Above", "Total"], rows, numbers: 6)
+  laid_out(rows, ["Sample"], numbers: ["Summed", "Live s", "Below", "Inside", "Above", "Total"])
 }
 
 internal fn rate_table(combined: Combined, windows: [Window]) -> Text {
   rows = combined.samples().flat_map(sample => windows.map(window => {
     sum = combined.sums[sample]
-    cells([sample, window.name, "{kev_text(window.low)}-{kev_text(window.high)}"])
-      + rate_cells(window, sum)
-      + mark_cells(window, sum)
+    words: List<Text> = [sample, window.name, "{kev_text(window.low)}-{kev_text(window.high)}"]
+    words + rate_cells(window, sum) + mark_cells(window, sum)
   }))
 
-  laid_out(["Sample", "Window", "keV", "Counts", "Per live s", "+/-"], rows, numbers: 3)
+  laid_out(rows, ["Sample", "Window", "keV"], numbers: ["Counts", "Per live s", "+/-"])
 }
 
 // A rate's marks share one cell, and a rate that has none has no such cell.
@@ -122,18 +119,18 @@ fn mark_cells(window: Window, sum: Sum) -> List<Text> {
 
 fn net_table(combined: Combined, corrections: [Correction]) -> Text {
   rows = combined.samples().flat_map(sample => corrections.map(correction => {
-    cells([sample, correction.target.window.name])
-      + net_cells(correction, combined.sums[sample], no_figure: "-")
+    words: List<Text> = [sample, correction.target.window.name]
+    words + net_cells(correction, combined.sums[sample], no_figure: "-")
   }))
 
-  figures = cells(["Background", "Overlap", "Net", "+/-", "Limit"])
-  laid_out(cells(["Sample", "Window", "Used", "Live s"]) + figures, rows, numbers: 7)
+  numbers: List<Text> = ["Used", "Live s"] + NetFigure.all.map(figure => figure.heading)
+  laid_out(rows, ["Sample", "Window"], numbers)
 }
 
-// The last `numbers` columns are aligned to the right.
-fn laid_out(take header: List<Text>, take rows: List<List<Text>>, numbers: Int = 0) -> Text {
-  alignments = List.filled(header.size - numbers, Align.left) + List.filled(numbers, Align.right)
-  rows.insert(0, header)
+// The header is `words` and then `numbers`, whose columns are aligned to the right.
+fn laid_out(take rows: List<List<Text>>, words: [Text], numbers: [Text] = []) -> Text {
+  alignments = words.map(_ => Align.left) + numbers.map(_ => Align.right)
+  rows.insert(0, words + numbers)
   unicode.format_table(rows, alignments)
 }
 
