@@ -1,4 +1,6 @@
 // The orespec command: reads its options and files, saves the sums and prints the report.
+part saving
+
 import cli
 import file_details
 import io
@@ -90,83 +92,6 @@ fn check_inside(kind: Str, windows: [Window], grid: Grid) {
   outside = windows.first_where(window => not window.is_inside(grid)) else return
   range = "{kev_text(grid.scale.edge(0))} to {kev_text(grid.scale.edge(grid.channels))} keV"
   fail bad_input("the {kind} {outside} isn't inside the common channels, which cover {range}")
-}
-
-// How much of an existing output is looked at for signs of a raw file.
-const head_size = 4096
-
-// Why the output mustn't be replaced.
-table Protected   | description: Str {
-  ore_file        | "an .ore file"
-  binary_file     | "a binary file that may be a damaged .ore file"
-  standard_output | "the file that standard output goes to"
-}
-
-spec fn shows_a_raw_sign(name: Str, contents: [u8]) -> Bool {
-  name.lower_ascii().ends_with(".ore")
-    or contents.starts_with("ORES")
-    or any at in 0..min(contents.size, 4096) { contents[at] == 0 }
-}
-
-// This looks at the file and not at the list of inputs, since `-o *.ore` takes a raw file for the
-// output without naming it as an input. Damage can spoil a signature, so the name counts too, and
-// so does a zero byte, which every record has and no CSV does.
-fn protection_of(path: Path) -> Protected? {
-  claim never uses files except [files.read]
-
-  // A file is left unprotected only if there's no regular file there, or it shows none of the
-  // signs.
-  claim every contents: List<u8> {
-    if succeeds and result is none and io.holds(path.display(), contents) {
-      (any io.stat(looked_at) returned found {
-        looked_at == path and not (found is some(stat) and stat.kind == :file)
-      }) or not shows_a_raw_sign(path.display(), contents)
-    }
-  }
-
-  // Nor is the regular file that standard output goes to, unless the path is a symbolic link. A
-  // save writes to the stream through such a link, and replaces nothing.
-  claim if succeeds and result is none {
-    (any io.stat(looked_at) returned found {
-      looked_at == path and not (found is some(stat) and stat.kind == :file)
-    })
-      or io.is_same_file(path, stdout_path()) returned false
-      or any file_details.metadata(looked_at, follow) returned found {
-        looked_at == path and not follow and found is some(own) and own.kind == :link
-      }
-  }
-
-  stat = io.stat(path) else return none
-  if stat.kind != :file { return none }
-  if path.display().lower_ascii().ends_with(".ore") { return :ore_file }
-  if io.is_same_file(path, stdout_path()) and not is_stream_link(path) { return :standard_output }
-
-  file = io.open(path)
-  head = file.read_exact(0, min(file.size(), head_size)) else fail file.error(:changed)
-  if head.starts_with(ore_file.signature) { return :ore_file }
-  if head.has(0) { :binary_file } else { none }
-}
-
-fn stdout_path() -> Path { "/dev/stdout" }
-
-// Whether this is a link that stands for an open stream, as /dev/stdout does, or leads straight to
-// one. Any other link is just another name for its file.
-fn is_stream_link(path: Path) -> Bool {
-  own = file_details.metadata(path, follow: false) else return false
-  own.kind == :link
-    and (is_stream_name(path.display()) or is_stream_name(file_details.link_target(path)))
-}
-
-fn is_stream_name(name: [u8]) -> Bool {
-  name.starts_with("/dev/std") or name.starts_with("/dev/fd/") or name.starts_with("/proc/")
-}
-
-fn save_spectra(out: Path, combined: Combined) {
-  if protection_of(out) is some(protected) {
-    fail bad_input("--out names {protected.description}, which won't be overwritten")
-  }
-
-  io.save_or_print(out, add => write_spectra(combined, add))
 }
 
 // The lines aren't logged, since a log may lose one or cut it short, and not say so.
