@@ -5,20 +5,16 @@ import cli
 import file_details
 import io
 import system
-import ./acceptance { Tolerances }
-import ./backgrounds { BadCorrection }
 import ./catalog { Catalog }
 import ./combine { Combined }
-import ./energy { ChannelCount, Energy, Grid, Scale, Width, kev_text }
-import ./net_rates { Correction, Overlap }
+import ./energy { Energy }
+import ./options { Options }
 import ./ore_file
 import ./output/rates_csv { rates_csv }
 import ./output/report { report }
 import ./output/sums_csv { write_spectra }
 import ./output/warnings { warnings }
-import ./rates { Window }
-import ./references { Policy }
-import ./runs { Run, RunId }
+import ./runs { Run }
 import ./sums { TooManyCounts }
 
 // No file is changed but the output, and that only after it's been found safe to replace.
@@ -28,53 +24,6 @@ claim before io.save_or_print(out, _) { out is some(path) and protection_of(path
 // Nothing is saved or reported once a file has turned out to be unreadable or damaged.
 claim before io.save_or_print(_, _) { io.read never failed and ore_file.decode never failed }
 claim before io.with_stdout(_) { io.read never failed and ore_file.decode never failed }
-
-// Corrects X-ray spectra for drift, sums them by sample, and reports count rates.
-data Options {
-  files: Files,                   // the .ore files to combine
-  out: cli.File?,                 // save the summed spectra in this CSV file
-  csv: Bool,                      // print the rates as one CSV table, in place of the report
-  windows: List<Window>,          // report a rate between two energies in keV, as in Fe=6.2:6.6
-  bands: List<Window>,            // give a window a band that's free of lines, as in Fe=5.8:6
-  overlaps: List<Overlap>,        // take off a share of another window's net, as in Zn=Cu:0.03
-  start: Energy = 0,              // where the common channels begin
-  step: Width = 0.02,             // the width of a common channel
-  channels: ChannelCount = 2048,  // how many common channels there are
-  max_age: Age = 8h,              // the most time between a measurement and its reference
-  max_shift: Width = 0.25,        // how far a reference's peak may have drifted from its line
-  max_residual: Width = 0.02,     // how far it may be from its line after correction
-  max_drift: Width = 0.03,        // how far the scale may have moved from a measurement's reference
-  excluded: List<RunId>,          // leave out a reference or a measurement, named as in the report
-}
-
-type Files = List<cli.File> where it.size > 0
-type Age = Duration where it >= 0s, "can't be negative"
-
-Options is cli.Cli {
-  files as "FILE"
-  out as "-o --out FILE"
-  windows as "-w --window WINDOW"
-  bands as "-b --background BAND"
-  overlaps as "--overlap OVERLAP"
-  start as "--start KEV"
-  step as "--step KEV"
-  max_shift as "--max-shift KEV"
-  max_residual as "--max-residual KEV"
-  max_drift as "--max-drift KEV"
-  excluded as "-x --exclude RUN"
-}
-
-fn Options.grid(self) -> Grid {
-  Grid { scale: Scale { offset: @start, gain: @step }, channels: @channels }
-}
-
-fn Options.policy(self) -> Policy {
-  tolerances = Tolerances { max_shift: @max_shift, max_residual: @max_residual }
-  window_ends = (@windows + @bands).flat_map(window => [window.low, window.high])
-  Policy { tolerances, max_age: @max_age, max_drift: @max_drift, window_ends }
-}
-
-fn Options.corrections(self) -> List<Correction> { net_rates.plan(@windows, @bands, @overlaps) }
 
 table Status    | code: u8 {
   all_summed    | 0
@@ -87,12 +36,6 @@ data Failure { status: Status, message: Text }
 
 fn bad_input(take message: Text) -> Failure { Failure { status: :bad_input, message } }
 fn output_failed(take message: Text) -> Failure { Failure { status: :output_failed, message } }
-
-fn check_inside(kind: Str, windows: [Window], grid: Grid) {
-  outside = windows.first_where(window => not window.is_inside(grid)) else return
-  range = "{kev_text(grid.scale.edge(0))} to {kev_text(grid.scale.edge(grid.channels))} keV"
-  fail bad_input("the {kind} {outside} isn't inside the common channels, which cover {range}")
-}
 
 // The lines aren't logged, since a log may lose one or cut it short, and not say so.
 fn warn(lines: [Text]) {
@@ -178,13 +121,7 @@ fn run(options: Options) -> Status {
     }
   }
 
-  if options.csv and options.windows.is_empty() {
-    fail bad_input("--csv needs at least one --window")
-  }
-
-  check_inside("window", options.windows, options.grid())
-  check_inside("band", options.bands, options.grid())
-  corrections = options.corrections() catch BadCorrection(bad) { fail bad_input(bad.message) }
+  corrections = options.checked_corrections() catch bad { fail bad_input(bad.message) }
   var gathered = read_catalog(options.files)
   excluded = Set.of(options.excluded).keys()
   spec all_read = gathered
