@@ -1,4 +1,4 @@
-// The orespec command: reads its options and files, saves the sums and prints the report.
+// The orespec command: reads its options and files, saves the sums and prints the results.
 part saving
 
 import cli
@@ -8,13 +8,14 @@ import system
 import ./catalog { Catalog }
 import ./combine { Combined }
 import ./energy { Energy }
+import ./net_rates { Correction }
 import ./options { Options }
 import ./ore_file
 import ./output/rates_csv { rates_csv }
 import ./output/report { report }
 import ./output/sums_csv { write_spectra }
 import ./output/warnings { warnings }
-import ./runs { Run }
+import ./runs { Run, RunId }
 import ./sums { TooManyCounts }
 
 // No file is changed but the output, and that only after it's been found safe to replace.
@@ -36,15 +37,6 @@ data Failure { status: Status, message: Text }
 
 fn bad_input(take message: Text) -> Failure { Failure { status: :bad_input, message } }
 fn output_failed(take message: Text) -> Failure { Failure { status: :output_failed, message } }
-
-// The lines aren't logged, since a log may lose one or cut it short, and not say so.
-fn warn(lines: [Text]) {
-  for line in lines {
-    if Stderr.write("orespec: {line}\n") is :failed(_) {
-      fail output_failed("the warnings are incomplete")
-    }
-  }
-}
 
 fn read_catalog(files: [cli.File]) -> Catalog {
   claim if succeeds { io.read never failed and ore_file.decode never failed }
@@ -75,6 +67,56 @@ fn read_catalog(files: [cli.File]) -> Catalog {
   }
 
   gathered
+}
+
+fn exclude(edit gathered: Catalog, ids: [RunId]) {
+  claim if succeeds {
+    every held: Run {
+      gathered.holds(held) == ((old gathered).holds(held) and not ids.has(held.id))
+    }
+  }
+
+  for n, id in ids {
+    invariant every held: Run {
+      gathered.holds(held) == ((old gathered).holds(held) and not ids[..n].has(held.id))
+    }
+
+    if not gathered.remove(id) {
+      fail bad_input("{id} can't be excluded, since no file holds it")
+    }
+  }
+}
+
+fn combine_runs(gathered: Catalog, options: Options, corrections: [Correction]) -> Combined {
+  windows = options.windows.map(window => window.span())
+  tallied = corrections.map(correction => correction.spans())
+  (policy, grid) = (options.policy(), options.grid())
+  combined = combine.combine(gathered, policy, grid, windows, tallied) catch TooManyCounts(_) {
+    fail bad_input("a sample has more than {Int.max_value()} counts")
+  }
+
+  if combined.outcomes.is_empty() { fail bad_input("there are no measurements to combine") }
+  combined
+}
+
+// The lines aren't logged, since a log may lose one or cut it short, and not say so.
+fn warn(lines: [Text]) {
+  for line in lines {
+    if Stderr.write("orespec: {line}\n") is :failed(_) {
+      fail output_failed("the warnings are incomplete")
+    }
+  }
+}
+
+fn print(text: Str) {
+  io.with_stdout(add => add(text)) catch e {
+    fail output_failed("the report is incomplete: {e.unquoted()}")
+  }
+}
+
+fn status_of(combined: Combined) -> Status {
+  is_partial = combined.outcomes.any(outcome => outcome.decision is :set_aside(_))
+  if is_partial { :set_aside } else { :all_summed }
 }
 
 fn run(options: Options) -> Status {
@@ -124,45 +166,18 @@ fn run(options: Options) -> Status {
   corrections = options.checked_corrections() catch bad { fail bad_input(bad.message) }
   var gathered = read_catalog(options.files)
   excluded = Set.of(options.excluded).keys()
-  spec all_read = gathered
-  for n, id in excluded {
-    invariant every held: Run {
-      gathered.holds(held) == (all_read.holds(held) and not excluded[..n].has(held.id))
-    }
+  exclude(edit gathered, excluded)
+  combined = combine_runs(gathered, options, corrections)
+  if options.out is some(out) { save_spectra(out.path(), combined) }
 
-    if not gathered.remove(id) {
-      fail bad_input("{id} can't be excluded, since no file holds it")
-    }
-  }
-
-  windows = options.windows.map(window => window.span())
-  tallied = corrections.map(correction => correction.spans())
-  (policy, grid) = (options.policy(), options.grid())
-  combined = combine.combine(gathered, policy, grid, windows, tallied) catch TooManyCounts(_) {
-    fail bad_input("a sample has more than {Int.max_value()} counts")
-  }
-
-  if combined.outcomes.is_empty() { fail bad_input("there are no measurements to combine") }
-
-  if options.out is some(out) {
-    save_spectra(out.path(), combined) catch io.Error(e) {
-      fail output_failed("couldn't save the spectra: {e.unquoted()}")
-    }
-  }
-
-  if options.csv { warn(warnings(combined, options.windows)) }
-  printed = if options.csv {
-    rates_csv(combined, options.windows, corrections)
+  if options.csv {
+    warn(warnings(combined, options.windows))
+    print(rates_csv(combined, options.windows, corrections))
   } else {
-    report(combined, options.windows, excluded, corrections)
+    print(report(combined, options.windows, excluded, corrections))
   }
 
-  io.with_stdout(add => add(printed)) catch e {
-    fail output_failed("the report is incomplete: {e.unquoted()}")
-  }
-
-  is_partial = combined.outcomes.any(outcome => outcome.decision is :set_aside(_))
-  if is_partial { :set_aside } else { :all_summed }
+  status_of(combined)
 }
 
 fn main() -> u8 {

@@ -3,6 +3,12 @@
 part of main
 
 fn save_spectra(out: Path, combined: Combined) {
+  save_unless_protected(out, combined) catch io.Error(e) {
+    fail output_failed("couldn't save the spectra: {e.unquoted()}")
+  }
+}
+
+fn save_unless_protected(out: Path, combined: Combined) {
   if protection_of(out) is some(protected) {
     fail bad_input("--out names {protected.description}, which won't be overwritten")
   }
