@@ -1,16 +1,12 @@
 #!/usr/bin/env python3
 """Checks the built program's results against what a simulated detector was really shown."""
 import csv
-import os
-import subprocess
-import sys
 
-sys.path.insert(0, os.path.join(os.path.dirname(__file__), "..", "examples"))
+import program
 import simulate
 
 usable = simulate.write_monday()
-arguments = "monday.ore monday.ore -o sums.csv -w Fe=6.2:6.6".split()
-ran = subprocess.run([os.environ["PROGRAM"], *arguments], capture_output=True, text=True)
+ran = program.run(*"monday.ore monday.ore -o sums.csv -w Fe=6.2:6.6".split())
 assert (ran.returncode, ran.stderr) == (1, ""), ran
 assert ran.stdout.count("set aside") == 2, ran.stdout
 

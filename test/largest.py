@@ -1,11 +1,8 @@
 #!/usr/bin/env python3
 """Runs the built program on the widest, fullest spectra, and on a great many small ones."""
 import csv
-import os
-import subprocess
-import sys
 
-sys.path.insert(0, os.path.join(os.path.dirname(__file__), "..", "examples"))
+import program
 from simulate import calibration, measurement, reference, save
 
 
@@ -25,16 +22,15 @@ def check(file, channels, gain, measurements, are_copies=False):
 
     save(file, records)
     arguments = f"{file} -o sums.csv --start 1 --step {gain / 2} --channels {channels}".split()
-    ran = subprocess.run([os.environ["PROGRAM"], *arguments], capture_output=True, timeout=30)
+    ran = program.run(*arguments)
     assert ran.returncode == (1 if are_copies else 0), ran.stderr
-    assert ran.stdout.count(b"the same counts") == (measurements if are_copies else 0)
+    assert ran.stdout.count("the same counts") == (measurements if are_copies else 0)
     saved = sum(int(row["counts"]) for row in csv.DictReader(open("sums.csv")))
     assert saved == total, saved
 
     if are_copies:
-        command = [os.environ["PROGRAM"], *arguments, "--csv", "-w", "W=1:2"]
-        ran = subprocess.run(command, capture_output=True, timeout=30)
-        assert (ran.returncode, ran.stderr.count(b"the same counts")) == (1, measurements)
+        ran = program.run(*arguments, "--csv", "-w", "W=1:2")
+        assert (ran.returncode, ran.stderr.count("the same counts")) == (1, measurements)
 
 
 def check_net_rates(samples, others):
@@ -51,10 +47,9 @@ def check_net_rates(samples, others):
         arguments += [f"--overlap=W0=W{n}:9.999999"] if n > 0 else []
 
     for form in [[], ["--csv"]]:
-        command = [os.environ["PROGRAM"], *arguments, *form]
-        ran = subprocess.run(command, capture_output=True, timeout=30)
+        ran = program.run(*arguments, *form)
         assert ran.returncode == 0, ran.stderr
-        assert ran.stdout.count(b"not detected") == samples * (others + 1)
+        assert ran.stdout.count("not detected") == samples * (others + 1)
 
 
 def check_repeats(measurements, windows):
@@ -64,11 +59,11 @@ def check_repeats(measurements, windows):
     records = [calibration("XRF1", 0, 0.25, 0.25), reference([0.625, 31.375], 0, 1, spikes)]
     records += [measurement("S", n + 1, n + 1, [2**32 - 1] * 128) for n in range(measurements)]
     save("repeats.ore", records)
-    command = [os.environ["PROGRAM"], "repeats.ore", "--max-age", "9000h", "--channels", "1600"]
-    command += [f"--window=W{n}=0:31.{n:04}" for n in range(windows)]
-    ran = subprocess.run(command, capture_output=True, timeout=30)
+    arguments = ["repeats.ore", "--max-age", "9000h", "--channels", "1600"]
+    arguments += [f"--window=W{n}=0:31.{n:04}" for n in range(windows)]
+    ran = program.run(*arguments)
     assert ran.returncode == 0, ran.stderr
-    assert ran.stdout.count(b"highest XRF1@2027-01-04T08:01:00Z") == windows
+    assert ran.stdout.count("highest XRF1@2027-01-04T08:01:00Z") == windows
 
 
 check("wide.ore", channels=65_536, gain=0.001, measurements=300)

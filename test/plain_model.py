@@ -12,11 +12,9 @@ import decimal
 import math
 import os
 import random
-import subprocess
-import sys
 from fractions import Fraction
 
-sys.path.insert(0, os.path.join(os.path.dirname(__file__), "..", "examples"))
+import program
 import simulate
 
 # A reference has no sample. `scale` is its true offset and gain, or none if it has no peaks.
@@ -254,13 +252,13 @@ def as_csv(report):
 
 def run_program(files, options):
     options += f" -o sums.csv --max-shift {kev(MAX_SHIFT)}"
-    command = [os.environ["PROGRAM"], *files, *options.split()]
-    ran = subprocess.run(command, capture_output=True, text=True)
+    arguments = [*files, *options.split()]
+    ran = program.run(*arguments)
     assert ran.stderr == "", ran
     saved = open("sums.csv").read()
 
     os.remove("sums.csv")
-    with_csv = subprocess.run([*command, "--csv"], capture_output=True, text=True)
+    with_csv = program.run(*arguments, "--csv")
     assert (with_csv.returncode, open("sums.csv").read()) == (ran.returncode, saved), with_csv
     rows = [line.split(",") for line in with_csv.stdout.splitlines()[1:]]
     assert (rows, with_csv.stderr.splitlines()) == as_csv(ran.stdout), with_csv

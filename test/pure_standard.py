@@ -1,12 +1,9 @@
 #!/usr/bin/env python3
 """Gets FACTOR as README.md says, and checks net rates against what a detector was really shown."""
-import os
 import random
 import statistics
-import subprocess
-import sys
 
-sys.path.insert(0, os.path.join(os.path.dirname(__file__), "..", "examples"))
+import program
 import simulate
 
 OPTIONS = "-w Cu=7.85:8.25 -w Zn=8.45:8.85 -b Cu=7.2:7.6 -b Cu=9.2:9.6 -b Zn=7.2:7.6 -b Zn=9.2:9.6"
@@ -14,8 +11,8 @@ OPTIONS = "-w Cu=7.85:8.25 -w Zn=8.45:8.85 -b Cu=7.2:7.6 -b Cu=9.2:9.6 -b Zn=7.2
 
 def net_rates(arguments):
     """Returns the net, its +/- and its verdict, by sample and window."""
-    command = [os.environ["PROGRAM"], *arguments.split(), *OPTIONS.split()]
-    ran = subprocess.run(command, capture_output=True, text=True, check=True)
+    ran = program.run(*arguments.split(), *OPTIONS.split())
+    assert ran.returncode == 0, ran
     rows = [row.split(maxsplit=9) for row in ran.stdout.split("\n\n")[-1].splitlines()[1:]]
     return {(row[0], row[1]): (float(row[6]), float(row[7]), row[9]) for row in rows}
 

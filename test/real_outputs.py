@@ -1,18 +1,16 @@
 #!/usr/bin/env python3
 """Sends the built program's results to links, a pipe and a full disk."""
+import concurrent.futures
 import itertools
 import os
 import pathlib
-import subprocess
-import sys
 
-sys.path.insert(0, os.path.join(os.path.dirname(__file__), "..", "examples"))
+import program
 import simulate
 
 
-def run(*arguments, stdout=subprocess.PIPE, stderr=subprocess.PIPE):
-    command = [os.environ["PROGRAM"], "monday.ore", *arguments]
-    return subprocess.run(command, stdout=stdout, stderr=stderr, text=True, timeout=30)
+def run(*arguments, **streams):
+    return program.run("monday.ore", *arguments, **streams)
 
 
 simulate.write_monday()
@@ -30,13 +28,13 @@ for out in ["dam.ore", "symbolic.csv", "hard.csv"]:
 # A pipe isn't read for signs of a raw file, and gets what a file would.
 report = run("-o", "sums.csv").stdout
 read_end, write_end = os.pipe()
-piping = subprocess.Popen(
-    [os.environ["PROGRAM"], "monday.ore", "-o", f"/dev/fd/{write_end}"],
-    stdout=subprocess.PIPE, text=True, pass_fds=[write_end],
-)
-os.close(write_end)
-assert open(read_end).read() == pathlib.Path("sums.csv").read_text()
-assert (piping.communicate(timeout=30)[0], piping.returncode) == (report, 1)
+with concurrent.futures.ThreadPoolExecutor() as pool:
+    piped = pool.submit(open(read_end).read)  # The sums are more than a pipe holds.
+    with open(write_end, "w"):
+        ran = run("-o", f"/dev/fd/{write_end}", pass_fds=[write_end])
+
+assert piped.result() == pathlib.Path("sums.csv").read_text()
+assert (ran.stdout, ran.returncode) == (report, 1), ran
 
 # The sums don't replace the file that the rates go to.
 ran = run("--csv", "-w", "Fe=6.2:6.6", "-o", "r.csv", stdout=open("r.csv", "w"))
