@@ -5,18 +5,26 @@ import csv
 import program
 from simulate import calibration, measurement, reference, save
 
+FULL = 2**32 - 1
 
-def check(file, channels, gain, measurements, are_copies=False):
-    spikes = [0] * channels
-    spikes[2] = spikes[channels - 3] = 2**32 - 1
+
+def spiked_reference(channels, lines, minute=0):
+    """Returns a reference that's empty, but for the third channel from each end, which is full."""
+    counts = [0] * channels
+    counts[2] = counts[-3] = FULL
+    return reference(lines, minute, 1, counts)
+
+
+def check_sums(file, channels, gain, measurements, are_copies=False):
+    """Either every count is in the saved sums, or every measurement is set aside as a copy."""
     lines = [2 * gain + 0.07, (channels - 3) * gain + 0.09]
-    full, total = [2**32 - 1] * channels, 0
+    full, total = [FULL] * channels, 0
     records = [calibration("XRF1", 0, gain, gain)]
     for n in range(measurements):
         if n % 20 == 0:
-            records.append(reference(lines, 2 * n, 1, spikes))
+            records.append(spiked_reference(channels, lines, 2 * n))
         if not are_copies:
-            full[0] = 2**32 - 1 - n
+            full[0] = FULL - n
             total += sum(full)
         records.append(measurement(f"S{n % 3}", 2 * n + 1, 1, full))
 
@@ -35,11 +43,9 @@ def check(file, channels, gain, measurements, are_copies=False):
 
 def check_net_rates(samples, others):
     """Every channel is full, so each net is 0. No two weights have the same denominator."""
-    spikes = [0] * 128
-    spikes[2] = spikes[125] = 2**32 - 1
     records = [calibration("XRF1", 0, 7.8125, 7.8125)]
-    records.append(reference([2.5 * 7.8125, 125.5 * 7.8125], 0, 1, spikes))
-    records += [measurement(f"S{n}", n + 1, n + 1, [2**32 - 1] * 128) for n in range(samples)]
+    records.append(spiked_reference(128, [2.5 * 7.8125, 125.5 * 7.8125]))
+    records += [measurement(f"S{n}", n + 1, n + 1, [FULL] * 128) for n in range(samples)]
     save("net.ore", records)
     arguments = ["net.ore", "--step", "1000", "--channels", "1", "--max-age", "9000h"]
     for n in range(others + 1):
@@ -54,10 +60,8 @@ def check_net_rates(samples, others):
 
 def check_repeats(measurements, windows):
     """Every channel is full, and the live times rise from 1 ms, so every rate is marked."""
-    spikes = [0] * 128
-    spikes[2] = spikes[125] = 2**32 - 1
-    records = [calibration("XRF1", 0, 0.25, 0.25), reference([0.625, 31.375], 0, 1, spikes)]
-    records += [measurement("S", n + 1, n + 1, [2**32 - 1] * 128) for n in range(measurements)]
+    records = [calibration("XRF1", 0, 0.25, 0.25), spiked_reference(128, [0.625, 31.375])]
+    records += [measurement("S", n + 1, n + 1, [FULL] * 128) for n in range(measurements)]
     save("repeats.ore", records)
     arguments = ["repeats.ore", "--max-age", "9000h", "--channels", "1600"]
     arguments += [f"--window=W{n}=0:31.{n:04}" for n in range(windows)]
@@ -66,9 +70,9 @@ def check_repeats(measurements, windows):
     assert ran.stdout.count("highest XRF1@2027-01-04T08:01:00Z") == windows
 
 
-check("wide.ore", channels=65_536, gain=0.001, measurements=300)
-check("many.ore", channels=128, gain=0.25, measurements=100_000)
-check("copies.ore", channels=128, gain=0.25, measurements=100_000, are_copies=True)
+check_sums("wide.ore", channels=65_536, gain=0.001, measurements=300)
+check_sums("many.ore", channels=128, gain=0.25, measurements=100_000)
+check_sums("copies.ore", channels=128, gain=0.25, measurements=100_000, are_copies=True)
 check_net_rates(samples=50_000, others=2)
 check_net_rates(samples=3, others=1000)
 check_repeats(measurements=60_000, windows=10)

@@ -23,6 +23,9 @@ CHANNELS = 130
 SPIKES = [10, 120]
 MAX_SHIFT = Fraction(6, 10)
 
+# Three reasons to set a measurement aside, and a mark, that the drawn days have to bring up.
+PHRASES = ["the scale moved", "the same counts", "its other side", "repeats disagree"]
+
 
 def nearest(value):
     return math.floor(value + Fraction(1, 2))
@@ -298,8 +301,7 @@ def check_day(seed):
     assert len(outcomes) == len({run[:3] for run in runs if run.sample}), seed
     called_summed = collections.Counter(row[0] for row in outcomes if row[2] == "summed")
     assert called_summed == {row[0]: row[1] for row in sums}, seed
-    phrases = ["the scale moved", "the same counts", "its other side", "repeats disagree"]
-    return collections.Counter({phrase: report.count(phrase) for phrase in phrases}, sums=len(sums))
+    return collections.Counter({phrase: report.count(phrase) for phrase in PHRASES}, sums=len(sums))
 
 
 def random_corrections(rng):
@@ -365,8 +367,17 @@ def check_net_rates(seed):
     return seen
 
 
-checked = sum(map(check_day, range(300)), collections.Counter())
-assert checked["sums"] > 300 and len(checked) == 5 and min(checked.values()) > 20, checked
+def check_many(check, days, more_than, kinds):
+    """Checks this many drawn days, and that each kind of result came up often enough in them."""
+    seen = sum(map(check, range(days)), collections.Counter())
+    assert set(seen) == set(kinds) and min(seen.values()) > more_than, seen
+    return seen
 
-checked = sum(map(check_net_rates, range(200)), collections.Counter())
-assert len(checked) == 7 and min(checked.values()) > 50, checked
+
+seen = check_many(check_day, days=300, more_than=20, kinds=["sums", *PHRASES])
+assert seen["sums"] > 300, seen
+
+check_many(check_net_rates, days=200, more_than=50, kinds=[
+    "detected", "not detected", "too much taken off", "not covered",
+    "some left out", "several others", "both marks",
+])
