@@ -26,8 +26,9 @@ pub fn rates_csv(combined: Combined, windows: [Window], corrections: [Correction
   by_window = Map.of(corrections, correction => (correction.target.window, correction))
   var text = "{columns.join(",")}\n"
   for sample in combined.samples() {
+    sum = combined.sums[sample]
     for window in windows {
-      figures = figure_cells(window, by_window.get(window), combined.sums[sample])
+      figures = figure_cells(window, by_window.get(window), sum)
       text.add("{names_csv(sample, window.name)},{figures.join(",")}\n")
     }
   }

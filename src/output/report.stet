@@ -93,11 +93,13 @@ fn sum_table(combined: Combined) -> Text {
 }
 
 internal fn rate_table(combined: Combined, windows: [Window]) -> Text {
-  rows = combined.samples().flat_map(sample => windows.map(window => {
+  rows = combined.samples().flat_map(sample => {
     sum = combined.sums[sample]
-    words: List<Text> = [sample, window.name, "{kev_text(window.low)}-{kev_text(window.high)}"]
-    words + rate_cells(window, sum) + mark_cells(window, sum)
-  }))
+    windows.map(window => {
+      words: List<Text> = [sample, window.name, "{kev_text(window.low)}-{kev_text(window.high)}"]
+      words + rate_cells(window, sum) + mark_cells(window, sum)
+    })
+  })
 
   laid_out(rows, ["Sample", "Window", "keV"], numbers: ["Counts", "Per live s", "+/-"])
 }
@@ -113,15 +115,21 @@ fn mark_cells(window: Window, sum: Sum) -> List<Text> {
     result is [cell] and cell.ends_with(mark.text())
   }
 
-  marks = marks_on(window, sum)
-  if marks.is_empty() { [] } else { [marks.map(mark => mark.text()).join("; ")] }
+  match marks_on(window, sum) {
+    [] => []
+    [mark] => [mark.text()]
+    marks => [marks.map(mark => mark.text()).join("; ")]
+  }
 }
 
 fn net_table(combined: Combined, corrections: [Correction]) -> Text {
-  rows = combined.samples().flat_map(sample => corrections.map(correction => {
-    words: List<Text> = [sample, correction.target.window.name]
-    words + net_cells(correction, combined.sums[sample], no_figure: "-")
-  }))
+  rows = combined.samples().flat_map(sample => {
+    sum = combined.sums[sample]
+    corrections.map(correction => {
+      words: List<Text> = [sample, correction.target.window.name]
+      words + net_cells(correction, sum, no_figure: "-")
+    })
+  })
 
   numbers: List<Text> = ["Used", "Live s"] + NetFigure.all.map(figure => figure.heading)
   laid_out(rows, ["Sample", "Window"], numbers)

@@ -28,7 +28,8 @@ pub fn warnings(combined: Combined, windows: [Window]) -> List<Text> {
       }
     }
 
-    lines += windows.flat_map(window => rate_warnings(sample, window, combined.sums[sample]))
+    sum = combined.sums[sample]
+    lines += windows.flat_map(window => rate_warnings(sample, window, sum))
   }
 
   lines
