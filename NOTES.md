@@ -26,14 +26,9 @@ telling me, wherever that goes.
 
 ## Other rules
 **Runs and references**
-- A run is identified by its detector and start time. Identical copies count once. If copies differ
-  in any way, a measurement is set aside.
 - A reference whose copies differ counts as rejected on a measurement's other side too.
 - A measurement that matches any version of a run whose copies differ has the same counts as that
   run. One that matches a reference doesn't.
-- If several reasons apply, the first of these is given: its copies differ, its live time, its
-  nearest reference, the same counts, a moved scale, and a rejected reference on its other side.
-- A measurement whose live time is zero, or above its real time, is set aside.
 - A reference may be in any of the files, and its live time isn't used. Of two that are equally
   near, the earlier is used.
 - Where a channel is as wide as a peak, a peak that's split about evenly between two channels isn't
@@ -47,10 +42,9 @@ telling me, wherever that goes.
 - Sample names are compared exactly, so `core-17` and `Core-17` are two samples.
 - A sample whose measurements were all set aside has no sum and no rates.
 - A window that covers part of a measurement's channel gets that part of its counts.
-- A half is rounded up, so a count that's split evenly between two channels goes to the lower one.
-  That holds too at a window's ends, and for a net rate's `+/-` and limit, which are rounded from
-  their exact values.
-- The mark "may be too low" changes no number.
+- A half goes up, in a measurement's counts below a channel's edge or a window's end, and in a net
+  rate's `+/-` and limit, which are rounded from their exact values. So a count that's split evenly
+  between two channels goes to the lower one.
 - Repeats are compared by the whole counts that each brings to the window, and by their exact rates.
 
 **Options**
@@ -63,7 +57,7 @@ telling me, wherever that goes.
 
 **Output**
 - Without `--out`, no file is written. With it, any file is replaced but those that README.md says
-  are protected. The `.ore` that protects a file may be in either case.
+  are refused. The `.ore` at the end of a name may be in either case.
 - A stream's own name, such as `/dev/fd/1`, or a link straight to one, works as `--out /dev/stdout`
   does. The sums then come first, even with `--csv`.
 - In the CSV of rates, only names are ever in quotes. If no sample has a sum, it's just the header.
