@@ -291,7 +291,11 @@ rate or a net rate. Very many faint runs can make false spikes that are one chan
 and the limit don't allow for them. With 3,000 runs of about half a count in each channel, an absent
 element can be detected more often than not. Fewer, longer runs avoid it.
 
-### Options and files
+### Options, files and size
+- Two windows in one `-w` are read as one. `-w Fe=6.2:6.6,Cu=7.85:8.25` gives just copper's rate,
+  under the name `Fe=6.2:6.6,Cu`.
+- A year of runs is slow. With a run each minute, it has taken 35 s with a reference each hour, and
+  229 s with one every ten minutes. And 20,000 samples with `--channels 65536` take 10 GB of memory.
 - The saved sums don't mark channels that some measurements didn't reach, and give the whole live
   time for them too.
 - The program doesn't look at where standard error goes, so `-o r.csv 2> r.csv` loses what's written
