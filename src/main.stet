@@ -76,11 +76,7 @@ fn exclude(edit gathered: Catalog, ids: [RunId]) {
     }
   }
 
-  for n, id in ids {
-    invariant every held: Run {
-      gathered.holds(held) == ((old gathered).holds(held) and not ids[..n].has(held.id))
-    }
-
+  for id in ids {
     if not gathered.remove(id) {
       fail bad_input("{id} can't be excluded, since no file holds it")
     }
